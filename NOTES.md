@@ -1,0 +1,19 @@
+# Notes
+
+## Open questions
+- **May a displaced pin push a weaker pin out of that pin's own place?** Say a strong pin asks to be
+  tenth in a list of five, and a weak one asks to be last. We say no: a pin has a claim only on the
+  place that it asked for, and the last place isn't open. So the weak pin stays last, and the strong
+  one is shown fourth.
+- **Which of two pins with the same priority is stronger?** We say the one that asked first.
+- **Which of two open places is nearest, when they're equally near?** We say the one farther from
+  the end that the pin counts from, so that the loser for third place is fourth, and not second.
+
+## Rules that must always hold
+1. Every item appears exactly once, and no place is empty.
+2. Pinning never changes the order of the unpinned items.
+3. A pin is in its place unless a stronger pin asked for that place, or the list is too short to
+   have it. It's back as soon as neither is so.
+4. A displaced pin is in the nearest open place.
+5. Every displaced pin is reported, with the true reason, and no other pin is said to be displaced.
+6. Translating a displayed position to a free-flowing one, or back, leads to the same item.
