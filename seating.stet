@@ -13,13 +13,12 @@ pub type Seating { seats: List<Seat> }
   }
 
 pub fn Seating.new() -> Seating {
-  claim result.held_count() == 0
-  claim every position: Int { result.holder(position) is none }
+  claim every position: Int {
+    result.holder(position) is none and result.open_before(position) == position
+  }
 
   Seating { seats: [] }
 }
-
-pub fn Seating.held_count(self) -> Size { @seats.size }
 
 fn Seating.held_before(self, position: Int) -> Size {
   claim result <= @seats.size and result <= max(position, 0)
@@ -37,7 +36,6 @@ pub fn Seating.holder(self, position: Int) -> Size? {
 // Gives an open position to a pin.
 pub fn Seating.hold(edit self, position: Size, rank: Size) {
   proved require @holder(position) is none
-  claim @held_count() == (old self).held_count() + 1
   claim @holder(position) == rank
   claim every other: Int {
     other == position or @holder(other) == (old self).holder(other)
@@ -52,6 +50,17 @@ pub fn Seating.open_before(self, position: Int) -> Int { position - @held_before
 // Returns the open position that has `index` open positions before it.
 pub fn Seating.nth_open(self, index: Size) -> Int {
   claim @holder(result) is none and @open_before(result) == index
+  claim every position: Int { (result < position) == (index < @open_before(position)) } by {
+    open_before_rises(self, result, position)
+    open_before_rises(self, position, result)
+  }
+
+  claim every position: Int {
+    if @holder(position) is none { (position < result) == (@open_before(position) < index) }
+  } by {
+    open_before_rises(self, result, position)
+    open_before_rises(self, position, result)
+  }
 
   var low: Size = 0, high = @seats.size
   while low < high {
