@@ -1,0 +1,24 @@
+fn positions(places: List<Place>, size: Size) -> List<Size> { Layout.new(places, size).positions }
+
+expect positions([], 0) == []
+expect positions([:front(2), :back(0)], 6) == [2, 5]
+
+test "the weaker of two pins moves, whichever ends they count from" {
+  expect positions([:front(2), :front(2)], 5) == [2, 3]
+  expect positions([:front(2), :back(0)], 3) == [2, 1]
+  expect positions([:back(0), :front(2)], 3) == [2, 1]
+}
+
+test "the stronger of two displaced pins gets the nearer position" {
+  expect positions([:front(2), :front(2), :front(2), :front(2)], 6) == [2, 3, 1, 4]
+  expect positions([:front(8), :front(9)], 4) == [3, 2]
+}
+
+test "a displaced pin never takes a weaker pin's own place" {
+  expect positions([:front(0), :front(0), :front(1)], 4) == [0, 2, 1]
+  expect positions([:front(9), :back(0)], 5) == [3, 4]
+}
+
+test "pins can fill the whole list" {
+  expect positions([:back(7), :front(7), :back(7)], 3) == [0, 2, 1]
+}
