@@ -92,6 +92,20 @@ pub fn PinList.position_of(self, slot: Slot) -> Int? {
   }
 }
 
+// Counts the free items that are displayed before a position, which may be the list's size. That's
+// the index to give `insert_free` for an item that's dropped there, even if a pin holds the
+// position.
+pub fn PinList.free_before(self, position: Int) -> Int? {
+  claim (result is not none) == (0 <= position <= @size())
+  claim if result is some(count) {
+    0 <= count <= @free_items.size and every index in 0..@free_items.size {
+      @position_of(:free(index)) is some(shown) and (shown < position) == (index < count)
+    }
+  }
+
+  if 0 <= position <= @size() { @layout.seating.open_before(position) } else { none }
+}
+
 pub fn PinList.has(self, slot: Slot) -> Bool {
   match slot {
     :free(index) => 0 <= index < @free_items.size
@@ -120,6 +134,101 @@ pub fn PinList.list<T: Owned + Copy>(self) -> List<T> {
   claim every position, item in result { identical(@at(position), some(item)) }
 
   List.filled_by(@size(), position => copy (@at(position) else panic("no position is empty")))
+}
+
+// Adds a free item after all the other free ones.
+pub fn PinList.push_free(edit self, take item: T) {
+  claim identical(@free_items, old @free_items + [old item])
+  claim identical(@pinned, old @pinned)
+
+  @free_items.push(item)
+  @layout = lay_out(@pinned, @free_items.size)
+}
+
+// Adds a free item so that it has this index, which may be the number of free items.
+pub fn PinList.insert_free(edit self, index: Int, take item: T) fails Problem {
+  claim succeeds == (0 <= index <= old @free_items.size)
+  claim if fails { identical(self, old self) }
+  claim if succeeds {
+    identical(@free_items, inserted(old @free_items, index, old item))
+  }
+
+  claim identical(@pinned, old @pinned)
+
+  if not 0 <= index <= @free_items.size { fail :no_such_index(index) }
+  @free_items.insert(index, item)
+  @layout = lay_out(@pinned, @free_items.size)
+}
+
+// Moves the free item at index `from`, so that its index becomes `to`.
+pub fn PinList.move_free(edit self, from: Int, to: Int) fails Problem {
+  claim succeeds == ((old self).has(:free(from)) and (old self).has(:free(to)))
+  claim if fails { identical(self, old self) }
+  claim if succeeds {
+    identical(@free_items, inserted((old @free_items).without(from), to, (old @free_items)[from]))
+  }
+
+  claim identical(@pinned, old @pinned) and identical(@layout, old @layout)
+
+  if not @has(:free(from)) { fail :no_such_index(from) }
+  if not @has(:free(to)) { fail :no_such_index(to) }
+  item = @free_items.remove(from)
+  @free_items.insert(to, item)
+}
+
+// Sorts the free items by a key. Those that tie keep their order.
+pub fn PinList.sort_free_by<T: Owned, K: Ordered>(edit self, key: fn(T) -> K) {
+  claim is_permutation(@free_items, old @free_items)
+  claim identical(@pinned, old @pinned) and identical(@layout, old @layout)
+
+  @free_items.sort_by(key)
+}
+
+// Sorts the free items. `before(a, b)` says whether a comes first, so compare with `<` or `>`.
+pub fn PinList.sort_free_with(edit self, before: fn(T, T) -> Bool) {
+  claim is_permutation(@free_items, old @free_items)
+  claim identical(@pinned, old @pinned) and identical(@layout, old @layout)
+
+  @free_items.sort_with(before)
+}
+
+// Removes the free items for which `keep` returns false.
+pub fn PinList.retain_free(edit self, keep: fn(T) -> Bool) {
+  claim identical(@free_items, (old @free_items).filter(keep))
+  claim identical(@pinned, old @pinned)
+
+  @free_items.retain(keep)
+  @layout = lay_out(@pinned, @free_items.size)
+}
+
+// Replaces all the free items at once, and returns the old ones.
+pub fn PinList.replace_free(edit self, take items: List<T>) -> ignorable List<T> {
+  claim identical(@free_items, old items) and identical(result, old @free_items)
+  claim identical(@pinned, old @pinned)
+
+  @layout = lay_out(@pinned, items.size)
+  replace(edit @free_items, items)
+}
+
+// Removes an item, whether it's pinned or free, and returns it. It's none if there's no such item.
+pub fn PinList.remove(edit self, slot: Slot) -> T? {
+  claim identical(result, (old self).get(slot))
+  claim if result is none { identical(self, old self) }
+  claim if slot is :free(index) and (old self).has(slot) {
+    identical(@free_items, (old @free_items).without(index)) and identical(@pinned, old @pinned)
+  }
+
+  claim if slot is :pinned(id) and (old self).rank_of(id) is some(rank) {
+    identical(@pinned, (old @pinned).without(rank)) and identical(@free_items, old @free_items)
+  }
+
+  item = match slot {
+    :free(index) => if @has(slot) { @free_items.remove(index) } else { return none }
+    :pinned(id) => @pinned.remove(try @rank_of(id)).item
+  }
+
+  @layout = lay_out(@pinned, @free_items.size)
+  item
 }
 
 // Adds an item that's pinned to a place. The higher priority wins a place, and of two that are
@@ -159,5 +268,11 @@ fn insert_by_strength<T: Owned>(edit pinned: List<Pinned<T>>, take pin: Pinned<T
 // A new pin ranks just above the first one whose priority is lower, and so below all of its equals.
 spec fn with_pin<T: Owned>(pinned: [Pinned<T>], pin: Pinned<T>) -> [Pinned<T>] {
   rank = pinned.find_where(other => other.priority < pin.priority) else pinned.size
-  pinned[..rank] + [pin] + pinned[rank..]
+  inserted(pinned, rank, pin)
+}
+
+spec fn inserted<Item: Exact>(items: [Item], index: Int, item: Item) -> [Item] {
+  require 0 <= index <= items.size
+
+  items[..index] + [item] + items[index..]
 }

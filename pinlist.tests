@@ -43,3 +43,71 @@ test "an item can be changed where it is" {
   if edit list.at(1) is some(item) { item.add("?") }
   expect shown(list) == "X!a?b"
 }
+
+// T is pinned third, and Z is pinned last.
+fn page(free: Str) -> PinList<Text> {
+  var list = letters(free)
+  list.add_pinned("T", :front(2))
+  list.add_pinned("Z", :back(0))
+  list
+}
+
+test "pins stay put through every edit of the free items" {
+  var list = page("db")
+  list.push_free("a")
+  expect shown(list) == "dbTaZ"
+  list.insert_free(0, "c")
+  expect shown(list) == "cdTbaZ"
+  list.sort_free_by(item => item[..])
+  expect shown(list) == "abTcdZ"
+  list.sort_free_with((a, b) => a > b)
+  expect shown(list) == "dcTbaZ"
+  list.move_free(0, 3)
+  expect shown(list) == "cbTadZ"
+  expect list.remove(:free(1)) == "b"
+  expect shown(list) == "caTdZ"
+  list.retain_free(item => item < "d")
+  expect shown(list) == "caTZ"
+  expect list.replace_free(["e", "f", "g"]) == ["c", "a"]
+  expect shown(list) == "efTgZ"
+}
+
+test "pins give way as the list shrinks, and return as it grows" {
+  var list = page("ab")
+  _ = list.remove(:free(0))
+  expect shown(list) == "bZT"
+  _ = list.remove(:free(0))
+  expect shown(list) == "TZ"
+  list.push_free("c")
+  expect shown(list) == "cZT"
+  list.push_free("d")
+  expect shown(list) == "cdTZ"
+}
+
+test "a pin returns when the stronger one is removed, whose id then finds nothing" {
+  var list = page("abc")
+  strong = list.add_pinned("S", :front(2), 1)
+  expect shown(list) == "abSTcZ"
+  expect list.remove(:pinned(strong)) == "S"
+  expect shown(list) == "abTcZ"
+  list.add_pinned("N", :front(2), 1)
+  expect list.remove(:pinned(strong)) is none
+  expect list.position_of(:pinned(strong)) is none
+}
+
+test "an item that's dropped on a pin goes just past it" {
+  var list = page("abc")
+  expect List.filled_by(7, position => list.free_before(position)) == [0, 1, 2, 2, 3, 3, none]
+  list.insert_free(2, "x")
+  expect shown(list) == "abTxcZ"
+}
+
+test "an edit at a bad index changes nothing" {
+  var list = page("ab")
+  bad = each(Int.min_value(), -1, 3, Int.max_value())
+  expect list.insert_free(bad, "x") fails :no_such_index(_)
+  expect list.move_free(bad, 0) fails :no_such_index(_)
+  expect list.move_free(0, 2) fails :no_such_index(2)
+  expect list.remove(:free(bad)) is none
+  expect shown(list) == "abTZ"
+}
