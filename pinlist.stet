@@ -23,12 +23,13 @@ PinId is Equal
 pub type Slot = free(Int) | pinned(PinId)
 
 // A call that fails with one of these has changed nothing.
-pub type Problem = no_such_index(Int)
+pub type Problem = no_such_index(Int) | no_such_pin(PinId)
 
 Problem is Shown {
   fn text(self) -> Text {
     match self {
       :no_such_index(index) => "index {index} is outside the list's free items"
+      :no_such_pin(id) => "pin {id.number} isn't in the list"
     }
   }
 }
@@ -253,6 +254,68 @@ pub fn PinList.add_pinned(
   insert_by_strength(edit @pinned, Pinned { id, item, place, priority })
   @layout = lay_out(@pinned, @free_items.size)
   id
+}
+
+// Pins the free item at an index, as if it had been removed and then given to `add_pinned`.
+pub fn PinList.pin_free(edit self, index: Int, place: Place, priority: Int = 0) -> ignorable PinId
+    fails Problem {
+  claim succeeds == (old self).has(:free(index))
+  claim if fails { identical(self, old self) }
+
+  // The other free items keep their order.
+  claim if succeeds { identical(@free_items, (old @free_items).without(index)) }
+  claim if succeeds {
+    identical(@pinned, with_pin(old @pinned, Pinned {
+      id: result,
+      item: (old @free_items)[index],
+      place,
+      priority,
+    }))
+  }
+
+  item = @remove(:free(index)) else fail :no_such_index(index)
+  @add_pinned(item, place, priority)
+}
+
+// Changes a pin's place or priority. It keeps its id, but counts as the last to have asked, so it
+// can't take a place from a pin with the same priority. Asking again for the same changes nothing.
+pub fn PinList.repin(edit self, id: PinId, place: Place, priority: Int) fails Problem {
+  claim succeeds == (old self).has(:pinned(id))
+  claim if fails { identical(self, old self) }
+  claim identical(@free_items, old @free_items)
+  claim if (old self).rank_of(id) is some(rank) {
+    was = (old @pinned)[rank]
+    if was.place == place and was.priority == priority {
+      identical(self, old self)
+    } else {
+      identical(@pinned, with_pin((old @pinned).without(rank), Pinned { ..was, place, priority }))
+    }
+  }
+
+  rank = @rank_of(id) else fail :no_such_pin(id)
+  if @pinned[rank].place == place and @pinned[rank].priority == priority { return }
+  var pin = @pinned.remove(rank)
+  pin.place = place
+  pin.priority = priority
+  insert_by_strength(edit @pinned, pin)
+  @layout = lay_out(@pinned, @free_items.size)
+}
+
+// Frees a pinned item, and returns its index. It stays between the same free items.
+pub fn PinList.unpin(edit self, id: PinId) -> ignorable Int fails Problem {
+  claim succeeds == (old self).has(:pinned(id))
+  claim if fails { identical(self, old self) }
+  claim if succeeds and (old self).rank_of(id) is some(rank) {
+    (old self).free_before((old @layout).positions[rank]) == result
+      and identical(@free_items, inserted(old @free_items, result, (old @pinned)[rank].item))
+      and identical(@pinned, (old @pinned).without(rank))
+  }
+
+  rank = @rank_of(id) else fail :no_such_pin(id)
+  index = @layout.seating.open_before(@layout.positions[rank])
+  @free_items.insert(index, @pinned.remove(rank).item)
+  @layout = lay_out(@pinned, @free_items.size)
+  index
 }
 
 fn PinList.rank_of(self, id: PinId) -> Int? { @pinned.find_where(pin => pin.id == id) }

@@ -111,3 +111,54 @@ test "an edit at a bad index changes nothing" {
   expect list.remove(:free(bad)) is none
   expect shown(list) == "abTZ"
 }
+
+test "pinning an item leaves the others in order" {
+  var list = letters("abcde")
+  id = list.pin_free(4, :front(1))
+  expect shown(list) == "aebcd"
+  list.repin(id, :back(1), 0)
+  expect shown(list) == "abced"
+}
+
+test "an unpinned item stays where it was, and then flows with the rest" {
+  var list = letters("abc")
+  id = list.add_pinned("X", :front(1))
+  expect list.unpin(id) == 1
+  expect shown(list) == "aXbc"
+  list.insert_free(0, "n")
+  expect shown(list) == "naXbc"
+}
+
+test "an unpinned item gives way to a pin that was waiting for its place" {
+  var list = page("abc")
+  list.unpin(list.add_pinned("S", :front(2), 1))
+  expect shown(list) == "abTScZ"
+}
+
+test "a pin that's moved needs a higher priority to take a place" {
+  var list = letters("a")
+  older = list.add_pinned("O", :back(0))
+  list.add_pinned("N", :front(0))
+  list.repin(older, :front(0), 0)
+  expect shown(list) == "NOa"
+  list.repin(older, :front(0), 1)
+  expect shown(list) == "ONa"
+}
+
+test "asking again for the same place doesn't lose it" {
+  var list = letters("a")
+  older = list.add_pinned("O", :front(0))
+  list.add_pinned("N", :front(0))
+  list.repin(older, :front(0), 0)
+  expect shown(list) == "ONa"
+}
+
+test "what isn't in the list can't be pinned, moved or unpinned" {
+  var list = letters("ab")
+  id = list.pin_free(0, :front(0))
+  list.unpin(id)
+  expect list.unpin(id) fails :no_such_pin(_)
+  expect list.repin(id, :back(0), 0) fails :no_such_pin(_)
+  expect list.pin_free(each(-1, 2), :back(0)) fails :no_such_index(_)
+  expect shown(list) == "ab"
+}
