@@ -22,6 +22,12 @@ PinId is Equal
 // Names an item, wherever it's displayed: a free one by its index, and a pinned one by its pin.
 pub type Slot = free(Int) | pinned(PinId)
 
+// Whether a pin has its place, and if not, why. `:outranked` names the stronger pin that has it.
+pub type Standing = in_place | outranked(PinId) | too_short
+
+// What a pin asked for, and what it got. It describes the list as it was when you asked.
+pub data Pin { id: PinId, place: Place, priority: Int, position: Int, standing: Standing }
+
 // A call that fails with one of these has changed nothing.
 pub type Problem = no_such_index(Int) | no_such_pin(PinId)
 
@@ -34,7 +40,18 @@ Problem is Shown {
   }
 }
 
-type Pinned<T: Owned> { id: PinId, item: T, place: Place, priority: Int }
+// `shown_at` counts from the pin's own end, so that a pin that stays second to last isn't reported
+// again whenever the list grows.
+type Displacement { standing: Standing, shown_at: Place }
+
+type Pinned<T: Owned> {
+  id: PinId,
+  item: T,
+  place: Place,
+  priority: Int,
+  // What `take_reports` last told the caller, who otherwise expects the pin to be in its place.
+  reported: Displacement? = none,
+}
 
 pub type PinList<T: Owned> {
   // The items that aren't pinned, in the order that they're displayed.
@@ -316,6 +333,96 @@ pub fn PinList.unpin(edit self, id: PinId) -> ignorable Int fails Problem {
   @free_items.insert(index, @pinned.remove(rank).item)
   @layout = lay_out(@pinned, @free_items.size)
   index
+}
+
+// Describes one pin. It's none if the list has no such pin.
+pub fn PinList.find_pin(self, id: PinId) -> Pin? {
+  claim result == @pins().first_where(pin => pin.id == id)
+
+  @describe(try @rank_of(id))
+}
+
+// Describes all the pins, strongest first.
+pub fn PinList.pins(self) -> List<Pin> {
+  claim result.size == @pinned.size
+  claim every rank, pin in result { pin == @describe(rank) }
+
+  List.filled_by(@pinned.size, rank => @describe(rank))
+}
+
+// Describes the pins that aren't in their places now, strongest first.
+pub fn PinList.displaced(self) -> List<Pin> {
+  claim result == @pins().filter(pin => pin.position != places.position_for(pin.place, @size()))
+
+  @pins().filter(pin => pin.standing is not :in_place)
+}
+
+// Describes the pins that have news since the last call, strongest first. Each has lost its place,
+// has it back, or is still displaced but somewhere else or for another reason. A pin that left and
+// came back between two calls has no news, so call this after each edit to hear of every move.
+pub fn PinList.take_reports(edit self) -> List<Pin> {
+  spec pins = (old self).pins()
+
+  claim every pin in result { pins.has(pin) }
+  claim every rank, pin in pins {
+    result.has(pin) == (displacement(pin, @size()) != (old @pinned)[rank].reported)
+  }
+
+  claim @pinned.size == old @pinned.size and every rank, pin in old @pinned {
+    identical(@pinned[rank], Pinned { ..pin, reported: displacement(pins[rank], @size()) })
+  }
+
+  claim identical(@free_items, old @free_items) and identical(@layout, old @layout)
+
+  var reports = List<Pin>()
+  for rank, pin in @pins() {
+    now = displacement(pin, @layout.size)
+    if now != @pinned[rank].reported { reports.push(pin) }
+    @pinned[rank].reported = now
+  }
+
+  reports
+}
+
+fn PinList.describe(self, rank: Int) -> Pin {
+  require 0 <= rank < @pinned.size
+  spec asked = @pinned[rank]
+  spec target = places.position_for(asked.place, @size())
+
+  claim result.id == asked.id and result.place == asked.place and result.priority == asked.priority
+  claim @slot_at(result.position) == :pinned(result.id)
+
+  // The standing is true of the list as it's displayed.
+  claim match result.standing {
+    :in_place => result.position == target
+    :too_short => @slot_at(target) is none
+    :outranked(rival) => rival != result.id and @slot_at(target) == :pinned(rival)
+  }
+
+  pin = @pinned[rank]
+  position = @layout.positions[rank]
+  wanted = places.position_for(pin.place, @size())
+  standing: Standing = if position == wanted {
+    :in_place
+  } else if @layout.seating.holder(wanted) is some(rival) {
+    :outranked(@pinned[rival].id)
+  } else {
+    :too_short
+  }
+
+  Pin { id: pin.id, place: pin.place, priority: pin.priority, position, standing }
+}
+
+fn displacement(pin: Pin, size: Size) -> Displacement? {
+  require 0 <= pin.position < size
+  claim never panics
+  claim (result is none) == (pin.standing is :in_place)
+
+  if pin.standing is :in_place { return none }
+  Displacement {
+    standing: pin.standing,
+    shown_at: places.from_same_end(pin.place, pin.position, size),
+  }
 }
 
 fn PinList.rank_of(self, id: PinId) -> Int? { @pinned.find_where(pin => pin.id == id) }

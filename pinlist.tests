@@ -162,3 +162,56 @@ test "what isn't in the list can't be pinned, moved or unpinned" {
   expect list.pin_free(each(-1, 2), :back(0)) fails :no_such_index(_)
   expect shown(list) == "ab"
 }
+
+fn standings(pins: [Pin]) -> List<(PinId, Int, Standing)> {
+  pins.map(pin => (pin.id, pin.position, pin.standing))
+}
+
+test "a collision is reported once, and so is the return" {
+  var list = letters("abc")
+  weak = list.add_pinned("W", :front(1))
+  expect list.take_reports() == []
+
+  strong = list.add_pinned("S", :front(1), 5)
+  moved = Pin { id: weak, place: :front(1), priority: 0, position: 2, standing: :outranked(strong) }
+  expect list.take_reports() == [moved]
+  expect list.take_reports() == []
+  expect list.displaced() == [moved] and list.find_pin(weak) == moved
+
+  _ = list.remove(:pinned(strong))
+  expect standings(list.take_reports()) == [(weak, 1, :in_place)]
+  expect list.displaced() == [] and list.find_pin(strong) is none
+}
+
+test "a pin beyond the end is reported at each step toward its place" {
+  var list = PinList<Text>.new()
+  id = list.add_pinned("X", :front(2))
+  expect standings(list.take_reports()) == [(id, 0, :too_short)]
+  list.push_free("a")
+  expect standings(list.take_reports()) == [(id, 1, :too_short)]
+  list.push_free("b")
+  expect standings(list.take_reports()) == [(id, 2, :in_place)]
+}
+
+test "pins that keep their distance from the back have no news as the list grows" {
+  var list = page("abc")
+  list.add_pinned("Y", :back(0))
+  expect list.take_reports().size == 1
+  list.push_free("d")
+  expect list.take_reports() == []
+}
+
+test "a new reason is reported even though the pin hasn't moved" {
+  var list = letters("")
+  strong = list.add_pinned("S", :back(0), 1)
+  weak = list.add_pinned("W", :front(1))
+  expect standings(list.take_reports()) == [(weak, 0, :outranked(strong))]
+  list.repin(weak, :front(2), 0)
+  expect standings(list.take_reports()) == [(weak, 0, :too_short)]
+}
+
+test "a pin that leaves and returns between two calls has no news" {
+  var list = page("abc")
+  list.replace_free(list.replace_free([]))
+  expect list.take_reports() == []
+}

@@ -18,6 +18,17 @@ pub fn position_for(place: Place, size: Size) -> Int {
   }
 }
 
+// Names a position as a place that counts from the same end as this one.
+pub fn from_same_end(place: Place, position: Size, size: Size) -> Place {
+  require position < size
+  claim position_for(result, size) == position and (result is :front(_)) == (place is :front(_))
+
+  match place {
+    :front(_) => :front(position)
+    :back(_) => :back(size - 1 - position)
+  }
+}
+
 // Whether a pin would rather be at one position than at another. Of two that are equally near, it
 // takes the one farther from its own end, so that it doesn't get ahead of the pin that beat it.
 pub spec fn is_nearer(place: Place, size: Size, one: Int, other: Int) -> Bool {
