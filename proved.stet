@@ -1,0 +1,82 @@
+// The rules in NOTES.md, stated for every list in terms of the calls that a user can make. Nothing
+// here runs, and the package's users can't import it.
+
+import ./pinlist { PinList, Slot }
+import ./place { is_nearer, position_for }
+
+// No position is empty, and each shows the item that it translates to.
+pub proof fn every_position_has_an_item(list: PinList<Text>, position: Int) {
+  require 0 <= position < list.size()
+
+  claim list.at(position) is not none
+  claim list.slot_at(position) is some(slot)
+    and list.position_of(slot) == position
+    and list.get(slot) == list.at(position)
+}
+
+pub proof fn every_item_appears_once(list: PinList<Text>, slot: Slot) {
+  require list.has(slot)
+
+  claim list.position_of(slot) is some(position)
+    and 0 <= position < list.size()
+    and every other: Int { (list.slot_at(other) == slot) == (other == position) }
+}
+
+// Whatever is pinned, the free items are displayed in their own order.
+pub proof fn free_items_keep_their_order(list: PinList<Text>, first: Int, second: Int) {
+  require 0 <= first < second < list.free_items.size
+
+  claim list.position_of(:free(first)) is some(earlier)
+    and list.position_of(:free(second)) is some(later)
+    and earlier < later
+    and list.at(earlier) == list.free_items[first]
+    and list.at(later) == list.free_items[second]
+}
+
+// A pin has its place exactly when the list is long enough, and no stronger pin asks for it.
+pub proof fn a_pin_has_its_place_whenever_it_can(list: PinList<Text>) {
+  claim every rank, pin in list.pins() {
+    wanted = position_for(pin.place, list.size())
+    is_contested = any rival in list.pins()[..rank] {
+      position_for(rival.place, list.size()) == wanted
+    }
+
+    (list.position_of(:pinned(pin.id)) == wanted)
+      == (0 <= wanted < list.size() and not is_contested)
+  }
+}
+
+// An editor never finds a pin's place given to a free item, to a pin with a lower priority, or to
+// one that asked to be somewhere else.
+pub proof fn no_place_is_given_away(list: PinList<Text>) {
+  claim every pin in list.pins() {
+    wanted = position_for(pin.place, list.size())
+    match list.slot_at(wanted) {
+      none => not 0 <= wanted < list.size()
+      some(:free(_)) => false
+      some(:pinned(id)) => list.find_pin(id) is some(holder)
+        and holder.priority >= pin.priority
+        and position_for(holder.place, list.size()) == wanted
+    }
+  }
+}
+
+// Every position that's nearer to a pin's place has a stronger pin, or a pin that asked for it.
+pub proof fn a_displaced_pin_is_as_near_as_it_can_be(list: PinList<Text>, position: Int) {
+  require 0 <= position < list.size()
+
+  claim every rank, pin in list.pins() {
+    if is_nearer(pin.place, list.size(), position, pin.position) {
+      any other_rank, other in list.pins() {
+        other.position == position and (other_rank < rank or other.standing is :in_place)
+      }
+    }
+  }
+}
+
+// A function that takes a closure only has its claims proved if something calls it.
+pub fn tidy(edit list: PinList<Text>) {
+  list.retain_free(item => not item.is_empty())
+  list.sort_free_with((a, b) => a < b)
+  list.sort_free_by(item => item.size)
+}
