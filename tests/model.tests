@@ -1,0 +1,222 @@
+// Runs the package beside a plain model, which fills in the whole page after every edit.
+
+import pinlist { PinId, PinList, Place, Slot, Standing }
+import random
+
+// The ranges are small, so that pins often collide, tie and fall off the ends.
+type Offset = Int where 0 <= it <= 7
+type Priority = Int where -1 <= it <= 1
+data Request { is_from_back: Bool, offset: Offset, priority: Priority }
+
+// A u8 picks an index or a position.
+type Step =
+  | push
+  | insert(u8)
+  | move(u8, u8)
+  | remove(u8)
+  | sort
+  | retain(u8)
+  | refill(Offset)
+  | add_pinned(Request)
+  | pin(u8, Request)
+  | unpin(u8)
+
+// Each item is a number that's used only once.
+data ModelPin { id: PinId, item: Int, request: Request }
+
+// The pins are in the order that they asked.
+data Model { free: List<Int> = [], pins: List<ModelPin> = [], last_item: Int = 0 }
+
+fn Request.place(self) -> Place {
+  if @is_from_back { :back(@offset) } else { :front(@offset) }
+}
+
+fn Model.size(self) -> Int { @free.size + @pins.size }
+
+fn Model.new_item(edit self) -> Int {
+  @last_item += 1
+  @last_item
+}
+
+// Turns an offset from the pin's own end into a position, or the other way round.
+fn Model.counted(self, pin: ModelPin, offset: Int) -> Int {
+  if pin.request.is_from_back { @size() - 1 - offset } else { offset }
+}
+
+fn Model.strongest_first(self) -> List<ModelPin> { @pins.sorted_by(pin => -pin.request.priority) }
+
+fn Model.page(self) -> List<Int> {
+  var page = Map<Int, Int>(), losers = List<ModelPin>()
+  for pin in @strongest_first() {
+    wanted = @counted(pin, pin.request.offset)
+    if 0 <= wanted < @size() and not page.has(wanted) {
+      page[wanted] = pin.item
+    } else {
+      losers.push(pin)
+    }
+  }
+
+  all = List.filled_by(@size(), number => number)
+  for pin in losers {
+    var open = all.filter(offset => not page.has(@counted(pin, offset)))
+    open.sort_by(offset => ((offset - pin.request.offset).abs(), -offset))
+    page[@counted(pin, open[0])] = pin.item
+  }
+
+  for index, position in all.filter(position => not page.has(position)) {
+    page[position] = @free[index]
+  }
+
+  all.map(position => page[position])
+}
+
+fn Model.standing(self, pin: ModelPin, page: [Int]) -> Standing {
+  item = page.get(@counted(pin, pin.request.offset)) else return :too_short
+  holder =
+    @pins.first_where(other => other.item == item) else panic("a free item has a pin's place")
+  if item == pin.item { :in_place } else { :outranked(holder.id) }
+}
+
+fn Model.slot(self, item: Int) -> Slot {
+  if @pins.first_where(pin => pin.item == item) is some(pin) { return :pinned(pin.id) }
+  :free(@free.find(item) else panic("the model has lost an item"))
+}
+
+fn Model.pick(self, number: u8) -> Int? {
+  if @size() == 0 { none } else { @page()[Int(number) % @size()] }
+}
+
+fn Model.remove(edit self, item: Int) {
+  @free.retain(other => other != item)
+  @pins.retain(pin => pin.item != item)
+}
+
+fn take_step(edit list: PinList<Int>, edit model: Model, step: Step) {
+  match step {
+    :push => {
+      item = model.new_item()
+      list.push_free(item)
+      model.free.push(item)
+    }
+    :insert(number) => {
+      item = model.new_item()
+      index = Int(number) % (model.free.size + 1)
+      list.insert_free(index, item)
+      model.free.insert(index, item)
+    }
+    :move(first, second) => if model.free.size > 0 {
+      (from, to) = (Int(first) % model.free.size, Int(second) % model.free.size)
+      list.move_free(from, to)
+      item = model.free.remove(from)
+      model.free.insert(to, item)
+    }
+    :remove(number) => if model.pick(number) is some(item) {
+      expect list.remove(model.slot(item)) == item
+      model.remove(item)
+    }
+    :sort => {
+      list.sort_free_by(item => item % 3)
+      model.free.sort_by(item => item % 3)
+    }
+    :retain(number) => {
+      list.retain_free(item => item % 4 != number % 4)
+      model.free.retain(item => item % 4 != number % 4)
+    }
+    :refill(count) => {
+      items = List.filled_by(count, _ => model.new_item())
+      expect list.replace_free(items) == model.free
+      model.free = items
+    }
+    :add_pinned(request) => {
+      item = model.new_item()
+      id = list.add_pinned(item, request.place(), request.priority)
+      model.pins.push(ModelPin { id, item, request })
+    }
+    :pin(number, request) => if model.pick(number) is some(item) {
+      id = match model.slot(item) {
+        :free(index) => list.pin_free(index, request.place(), request.priority)
+        :pinned(known) => {
+          list.repin(known, request.place(), request.priority)
+          known
+        }
+      }
+
+      if not model.pins.has(ModelPin { id, item, request }) {
+        model.remove(item)
+        model.pins.push(ModelPin { id, item, request })
+      }
+    }
+    :unpin(number) => if model.pick(number) is some(item) and model.slot(item) is :pinned(id) {
+      free = model.page().filter(other => other == item or model.free.has(other))
+      expect free.find(item) == list.unpin(id)
+      model.remove(item)
+      model.free = free
+    }
+  }
+}
+
+fn expect_same_page(list: PinList<Int>, model: Model) {
+  page = model.page()
+  expect list.list() == page and list.free_items == model.free
+  for position, item in page {
+    slot = model.slot(item)
+    expect list.slot_at(position) == slot and list.position_of(slot) == position
+    expect list.at(position) == item and list.get(slot) == item
+    expect list.free_before(position) == page[..position].count(other => model.free.has(other))
+  }
+
+  standings = model.strongest_first().map(pin => (pin.id, model.standing(pin, page)))
+  expect list.pins().map(pin => (pin.id, pin.standing)) == standings
+  expect list.displaced().map(pin => (pin.id, pin.standing))
+    == standings.filter(pair => pair.1 != :in_place)
+}
+
+// For each displaced pin, the reason and how far it is from its own end.
+fn Model.displacements(self) -> Map<PinId, (Standing, Int)> {
+  page = @page()
+  var found = Map<PinId, (Standing, Int)>()
+  for pin in @pins {
+    standing = @standing(pin, page)
+    position = page.find(pin.item) else panic("the model has lost an item")
+    if standing != :in_place { found[pin.id] = (standing, @counted(pin, position)) }
+  }
+
+  found
+}
+
+// Takes the reports after each batch of steps.
+fn expect_agreement(batches: [List<Step>]) {
+  var list = PinList<Int>.new(), model = Model {}
+  for batch in batches {
+    before = model.displacements()
+    for step in batch {
+      take_step(edit list, edit model, step)
+      expect_same_page(list, model)
+    }
+
+    after = model.displacements()
+    reports = list.take_reports()
+    expect reports == list.pins().filter(pin => before.get(pin.id) != after.get(pin.id))
+  }
+}
+
+test "any edits give the model's page and reports" (batches: List<List<Step>>) {
+  expect_agreement(batches)
+}
+
+// Generated runs are mostly short, so this one piles up dozens of pins and then empties the list.
+test "a crowded list agrees with the model as it grows and shrinks" {
+  var rng = random.new(each(1, 2, 3)), steps = List<Step>()
+  for _ in 0..40 {
+    request = Request {
+      is_from_back: rng.below(2) == 0,
+      offset: rng.below(8),
+      priority: rng.below(3) - 1,
+    }
+
+    steps += [:add_pinned(request), :insert(u8(rng.below(256)))]
+  }
+
+  for _ in 0..80 { steps.push(:remove(u8(rng.below(256)))) }
+  expect_agreement(steps.map(step => [step]))
+}
