@@ -154,6 +154,20 @@ pub fn PinList.list<T: Owned + Copy>(self) -> List<T> {
   List.filled_by(@size(), position => copy (@at(position) else panic("no position is empty")))
 }
 
+// Calls `visit` with each item's position, its slot and the item, as they're displayed. It stops at
+// the first call that fails.
+pub fn PinList.each<T: Owned, E>(self, visit: fn(Int, Slot, T) fails E) fails E {
+  var index = 0
+  for position in 0..@size() {
+    if @layout.seating.holder(position) is some(rank) {
+      visit(position, :pinned(@pinned[rank].id), @pinned[rank].item)
+    } else {
+      visit(position, :free(index), @free_items[index])
+      index += 1
+    }
+  }
+}
+
 // Adds a free item after all the other free ones.
 pub fn PinList.push_free(edit self, take item: T) {
   claim identical(@free_items, old @free_items + [old item])

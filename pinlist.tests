@@ -215,3 +215,26 @@ test "a pin that leaves and returns between two calls has no news" {
   list.replace_free(list.replace_free([]))
   expect list.take_reports() == []
 }
+
+data Found { position: Int }
+
+test "each stops at its closure's first failure" {
+  expect page("abc")
+    .each((position, slot, _) => if slot is :pinned(_) { fail Found { position } }) fails Found {
+      position: 2,
+    }
+}
+
+unique type Ticket { number: Int }
+
+test "items needn't be copyable" {
+  var list = PinList<Ticket>.new()
+  for number in [3, 1, 2] { list.push_free(Ticket { number }) }
+  id = list.pin_free(2, :front(0))
+  list.sort_free_by(ticket => ticket.number)
+  list.repin(id, :front(1), 0)
+  list.unpin(id)
+  var numbers = List<Int>()
+  list.each((_, _, ticket) => numbers.push(ticket.number))
+  expect numbers == [1, 2, 3]
+}

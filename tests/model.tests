@@ -165,6 +165,14 @@ fn expect_same_page(list: PinList<Int>, model: Model) {
     expect list.free_before(position) == page[..position].count(other => model.free.has(other))
   }
 
+  var visited = List<Int>()
+  list.each((position, slot, item) => {
+    expect position == visited.size and slot == model.slot(item)
+    visited.push(item)
+  })
+
+  expect visited == page
+
   standings = model.strongest_first().map(pin => (pin.id, model.standing(pin, page)))
   expect list.pins().map(pin => (pin.id, pin.standing)) == standings
   expect list.displaced().map(pin => (pin.id, pin.standing))
