@@ -49,6 +49,8 @@ pub type Layout {
 pub fn Layout.new(take places: List<Place>, size: Size) -> Layout {
   proved require places.size <= size
   claim result.size == size and result.places == old places
+  claim never panics
+  claim terminates
 
   // The pins that can have their places get them before any other is moved. Otherwise a displaced
   // pin could land on a weaker pin's place, to which it has no claim.

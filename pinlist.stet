@@ -88,6 +88,7 @@ pub fn PinList.size(self) -> Size {
 
 // Says which item is displayed at a position. It's none only for a position outside the list.
 pub fn PinList.slot_at(self, position: Int) -> Slot? {
+  claim never panics
   claim (result is not none) == (0 <= position < @size())
   claim if result is some(slot) { @has(slot) and @position_of(slot) == position }
 
@@ -98,6 +99,7 @@ pub fn PinList.slot_at(self, position: Int) -> Slot? {
 
 // Says where an item is displayed. It's none only if the list has no such item.
 pub fn PinList.position_of(self, slot: Slot) -> Int? {
+  claim never panics
   claim (result is not none) == @has(slot)
 
   match slot {
