@@ -17,3 +17,12 @@
 4. A displaced pin is in the nearest open place.
 5. Every displaced pin is reported, with the true reason, and no other pin is said to be displaced.
 6. Translating a displayed position to a free-flowing one, or back, leads to the same item.
+
+## Other rules
+- A pin whose place or priority is changed keeps its id, but counts as the last to have asked.
+  Repinning it with the same place and priority changes nothing.
+- An unpinned item stays between the same free items. Its position may still change, if a displaced
+  pin moves into the room that it leaves.
+- A pin that's removed or unpinned gets no last report.
+- A displaced pin's moves are measured from the end that it counts from, so one that stays second to
+  last isn't reported again as the list grows. It is if the reason changes.

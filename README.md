@@ -1,4 +1,102 @@
 # pinlist
 
-A list in which some items hold fixed positions, counted from either end, while all the others flow
-around them.
+A Stet package for a list in which some items are pinned to places, counted from either end, while
+all the others flow around them through insertions, removals and sorts.
+
+Add it to your project with `stet add PATH/TO/pinlist lists/pinlist`.
+
+```stet
+import lists/pinlist { PinList }
+
+fn main() {
+  var page = PinList<Text>.new(["otters", "harbor", "council"])
+  page.add_pinned("INTERVIEW", :front(2))  // Third, since places count from 0.
+  page.add_pinned("CROSSWORD", :back(0))  // Last.
+
+  page.push_free("comet")
+  page.sort_free_with((a, b) => a < b)
+  Console.print(page.list().join(" "))  // comet council INTERVIEW harbor otters CROSSWORD
+
+  storm = page.add_pinned("STORM", :front(2), priority: 9)
+  Console.print(page.list().join(" "))  // comet council STORM INTERVIEW harbor otters CROSSWORD
+  for pin in page.displaced() {
+    Console.print("a pin was moved to position {pin.position}")  // a pin was moved to position 3
+  }
+
+  _ = page.remove(:pinned(storm))
+  Console.print(page.list().join(" "))  // comet council INTERVIEW harbor otters CROSSWORD
+}
+```
+
+[demo/main.stet](demo/main.stet) is a front page that tells its editor whenever a pin gives way or
+returns. Build it with `stet build demo/main.stet -o tmp/demo`, and run `tmp/demo`.
+
+## Where things go
+
+1. Each place goes to the strongest pin that asks for it. A higher priority is stronger, and of two
+   that are equal, so is the one that asked first.
+2. A pin that lost its place, or whose place is beyond the end of the list, is *displaced*. The
+   displaced pins, strongest first, each take the nearest position that no pin holds, so they never
+   push another pin out of its own place. If two positions are equally near, a pin takes the one
+   farther from the end that it counts from.
+3. The free items fill the rest, in their own order.
+
+None of this depends on where a pin was before, so it returns as soon as its place is available.
+
+## Calls
+
+A **position** counts all the items as they're displayed, and an **index** counts only the free
+ones. Both start at 0. A **slot** names an item, as `:free(index)` or `:pinned(id)`. A pin's id lasts
+until it's removed or unpinned, and only means something to the list that gave it.
+
+| To | Call |
+|-|-|
+| Read | `size()`, `at(position)`, `get(slot)`, `has(slot)`, `each(visit)`, `list()`, `free_items` |
+| Translate | `slot_at(position)`, `position_of(slot)`, and `free_before(position)` for the index at which to insert something that's dropped there |
+| Edit the free items | `push_free(item)`, `insert_free(index, item)`, `move_free(from, to)`, `sort_free_by(key)`, `sort_free_with(before)`, `retain_free(keep)`, `replace_free(items)` |
+| Pin | `add_pinned(item, place, priority = 0)`, `pin_free(index, place, priority = 0)`, `repin(id, place, priority)`, `unpin(id)` |
+| Remove any item | `remove(slot)` |
+| See how the pins stand | `pins()`, `find_pin(id)`, `displaced()` |
+| Hear what's changed | `take_reports()` |
+
+The last two rows describe a pin as a `Pin`, which has its `id`, `place`, `priority`, `position` and
+`standing`. That's `:in_place`, `:too_short`, or `:outranked(id)` with the pin that has its place.
+`take_reports()` returns the pins that have been displaced, moved again or returned since you last
+called it. Call it after each edit to hear of every move, or after several for their net effect.
+
+A lookup or a removal returns none for what isn't there. Any other edit fails with a `Problem` if
+it's given a bad index or id, and then changes nothing.
+
+## Cost
+
+With p pins, `at`, `slot_at`, `free_before` and the position of a free item take O(log p) time,
+however long the list is. Finding a pin by its id takes O(p).
+
+An edit costs what it would on a plain List. If it changes the size or a pin, the pins are then laid
+out again, without looking at the free items. In a list of a million items, that took about 0.3 µs
+for 10 pins, 0.1 ms for 1,000 and 5 ms for 10,000, and at worst it's O(p²). So load many items with
+`new` or `replace_free`, and not one at a time.
+
+## What's proved
+
+These hold after any edits. The rules are in [proved.stet](proved.stet), and each edit's own claims
+are in [pinlist.stet](pinlist.stet).
+
+- Every item is displayed at exactly one position, and no position is empty.
+- The free items are displayed in their own order, and pinning, repinning or unpinning one item
+  doesn't reorder the other free ones.
+- A pin has its place exactly when the list is long enough and no stronger pin asks for it. Its
+  place never goes to a free item, to a lower priority, or to a pin that asked to be elsewhere.
+- Every position that's nearer to a displaced pin's place is held by a stronger pin, or by one that's
+  in its own place.
+- `displaced()` lists exactly the pins that are out of their places, each with a true reason.
+- `slot_at` and `position_of` undo each other, and never panic. Nor does laying out the pins.
+- Each edit adds, moves or removes just the items that it was asked to, and a sort loses none. An
+  edit fails only for a bad index or id, and then changes nothing.
+
+The proofs are checked for the item types and closures that this project uses, such as Text, and
+otherwise cover the calls that return. Some indexes and sums are checked at run time.
+
+That the sorts put the items in order, what `each` visits, changing an item through `get` or `at`,
+and just which changes `take_reports` counts as news are only tested. The tests also run generated
+edits beside a plain model that fills in the whole page each time.
