@@ -273,7 +273,7 @@ pub fn PinList.add_pinned(
   place: Place,
   priority: Int = 0,
 ) -> ignorable PinId {
-  claim not (old self).has(:pinned(result))
+  claim not (old self).has(:pinned(result)) and identical(@get(:pinned(result)), some(old item))
   claim identical(@free_items, old @free_items)
   claim identical(@pinned, with_pin(old @pinned, Pinned {
     id: result,
