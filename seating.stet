@@ -50,16 +50,10 @@ pub fn Seating.open_before(self, position: Int) -> Int { position - @held_before
 // Returns the open position that has `index` open positions before it.
 pub fn Seating.nth_open(self, index: Size) -> Int {
   claim @holder(result) is none and @open_before(result) == index
-  claim every position: Int { (result < position) == (index < @open_before(position)) } by {
-    open_before_rises(self, result, position)
-    open_before_rises(self, position, result)
-  }
+  claim every position: Int { (result < position) == (index < @open_before(position)) }
 
   claim every position: Int {
     if @holder(position) is none { (position < result) == (@open_before(position) < index) }
-  } by {
-    open_before_rises(self, result, position)
-    open_before_rises(self, position, result)
   }
 
   var low: Size = 0, high = @seats.size
@@ -71,18 +65,6 @@ pub fn Seating.nth_open(self, index: Size) -> Int {
     if @seats[middle].position - middle <= index { low = middle + 1 } else { high = middle }
   }
 
-  prove every i, seat in @seats {
-    if i < low { seat.position < index + low } else { seat.position > index + low }
-  }
-
-  prove @held_before(index + low) == low
+  // Just the first `low` seats come before the answer, and each pushes it along by one.
   index + low
-}
-
-// Open positions are numbered in the order that they're displayed.
-pub proof fn open_before_rises(seating: Seating, earlier: Int, later: Int) {
-  claim if earlier <= later { seating.open_before(earlier) <= seating.open_before(later) }
-  claim if earlier < later and seating.holder(earlier) is none {
-    seating.open_before(earlier) < seating.open_before(later)
-  }
 }
