@@ -70,6 +70,22 @@ pub type PinList<T: Owned> {
       @pinned[stronger].priority >= pin.priority and @pinned[stronger].id != pin.id
     }
   }
+  // No edit forgets that an id was given, or brings back one whose pin has gone. `get` and `at`
+  // only lend an item.
+  claim every pub method except [get, at] {
+    every id: PinId {
+      (if (old self).has_given(id) { @has_given(id) })
+        and if (old self).has_retired(id) { @has_retired(id) }
+    }
+  }
+
+// Whether the list has ever given a pin this id.
+pub spec fn PinList.has_given(self, id: PinId) -> Bool { id.number < @next_number }
+
+// Whether this id's pin has been removed or unpinned.
+pub spec fn PinList.has_retired(self, id: PinId) -> Bool {
+  @has_given(id) and not @has(:pinned(id))
+}
 
 // Makes a list of these items, with none of them pinned.
 pub fn PinList.new(take items: List<T> = []) -> PinList<T> {
@@ -273,6 +289,7 @@ pub fn PinList.add_pinned(
   place: Place,
   priority: Int = 0,
 ) -> ignorable PinId {
+  claim not (old self).has_given(result) and @has_given(result)
   claim not (old self).has(:pinned(result)) and identical(@get(:pinned(result)), some(old item))
   claim identical(@free_items, old @free_items)
   claim identical(@pinned, with_pin(old @pinned, Pinned {
@@ -294,6 +311,7 @@ pub fn PinList.pin_free(edit self, index: Int, place: Place, priority: Int = 0) 
     fails Problem {
   claim succeeds == (old self).has(:free(index))
   claim if fails { identical(self, old self) }
+  claim if succeeds { not (old self).has_given(result) and @has_given(result) }
 
   // The other free items keep their order.
   claim if succeeds { identical(@free_items, (old @free_items).without(index)) }

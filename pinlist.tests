@@ -95,6 +95,20 @@ test "a pin returns when the stronger one is removed, whose id then finds nothin
   expect list.position_of(:pinned(strong)) is none
 }
 
+test "an id isn't given again, even after the last pin has gone" {
+  var list = letters("ab")
+  first = list.add_pinned("X", :front(0))
+  if each(true, false) { list.unpin(first) } else { _ = list.remove(:pinned(first)) }
+  second = if each(true, false) {
+    list.add_pinned("Y", :front(0))
+  } else {
+    list.pin_free(0, :front(0))
+  }
+
+  expect second != first
+  expect not list.has(:pinned(first)) and list.get(:pinned(first)) is none
+}
+
 test "an item that's dropped on a pin goes just past it" {
   var list = page("abc")
   expect List.filled_by(7, position => list.free_before(position)) == [0, 1, 2, 2, 3, 3, none]

@@ -1,7 +1,7 @@
 // The rules in NOTES.md, stated for every list in terms of the calls that a user can make. Nothing
 // here runs, and the package's users can't import it.
 
-import ./pinlist { PinList, Slot }
+import ./pinlist { PinId, PinList, Place, Slot }
 import ./place { is_nearer, position_for }
 
 // No position is empty, and each shows the item that it translates to.
@@ -72,6 +72,76 @@ pub proof fn a_displaced_pin_is_as_near_as_it_can_be(list: PinList<Text>, positi
       }
     }
   }
+}
+
+// Every way that a user can change a list.
+pub type Change =
+  | push(Text)
+  | insert(Int, Text)
+  | move(Int, Int)
+  | tidy
+  | replace(List<Text>)
+  | remove(Slot)
+  | add_pinned(Text, Place, Int)
+  | pin(Int, Place, Int)
+  | repin(PinId, Place, Int)
+  | unpin(PinId)
+  | take_reports
+  | write_slot(Slot, Text)
+  | write_position(Int, Text)
+
+// Whatever happens to a pin and its list, no later pin is given its id.
+pub fn an_id_is_never_given_again(edit list: PinList<Text>, id: PinId, changes: [Change]) -> Bool {
+  require list.has(:pinned(id))
+  claim result
+
+  for change in changes {
+    invariant list.has_given(id)
+
+    given = apply(edit list, change) catch _ { continue }
+    if given == id { return false }
+  }
+
+  true
+}
+
+// Once a pin has gone, by whichever edit, its id never finds an item again.
+pub fn a_stale_id_finds_nothing(edit list: PinList<Text>, id: PinId, changes: [Change]) -> Bool {
+  require list.has(:pinned(id))
+  claim result
+
+  var has_gone = false
+  for change in changes {
+    invariant list.has_given(id) and if has_gone { list.has_retired(id) }
+
+    _ = apply(edit list, change) catch _ {}
+    is_found = list.get(:pinned(id)) is not none
+    if has_gone and is_found { return false }
+    has_gone = not is_found
+  }
+
+  true
+}
+
+// Returns the new pin's id, if the change made one.
+fn apply(edit list: PinList<Text>, change: Change) -> PinId? {
+  match change {
+    :push(item) => list.push_free(item)
+    :insert(index, item) => list.insert_free(index, item)
+    :move(from, to) => list.move_free(from, to)
+    :tidy => tidy(edit list)
+    :replace(items) => list.replace_free(items)
+    :remove(slot) => _ = list.remove(slot)
+    :add_pinned(item, place, priority) => return list.add_pinned(item, place, priority)
+    :pin(index, place, priority) => return list.pin_free(index, place, priority)
+    :repin(id, place, priority) => list.repin(id, place, priority)
+    :unpin(id) => list.unpin(id)
+    :take_reports => _ = list.take_reports()
+    :write_slot(slot, text) => if edit list.get(slot) is some(item) { item = text }
+    :write_position(position, text) => if edit list.at(position) is some(item) { item = text }
+  }
+
+  none
 }
 
 // A function that takes a closure only has its claims proved if something calls it.
