@@ -7,8 +7,10 @@
 
 pub module
 
+import cost
 import ./layout { Layout }
 import ./place as places
+import ./seating { search_steps }
 
 // `:front(2)` is the third place, and `:back(0)` is the last.
 pub type Place = places.Place
@@ -105,6 +107,8 @@ pub fn PinList.size(self) -> Size {
 // Says which item is displayed at a position. It's none only for a position outside the list.
 pub fn PinList.slot_at(self, position: Int) -> Slot? {
   claim never panics
+  claim never allocates
+  claim cost.steps() <= 2 * search_steps
   claim (result is not none) == (0 <= position < @size())
   claim if result is some(slot) { @has(slot) and @position_of(slot) == position }
 
@@ -116,6 +120,8 @@ pub fn PinList.slot_at(self, position: Int) -> Slot? {
 // Says where an item is displayed. It's none only if the list has no such item.
 pub fn PinList.position_of(self, slot: Slot) -> Int? {
   claim never panics
+  claim never allocates
+  claim cost.steps() <= if slot is :free(_) { search_steps } else { @pinned.size }
   claim (result is not none) == @has(slot)
 
   match slot {
@@ -132,6 +138,8 @@ pub fn PinList.position_of(self, slot: Slot) -> Int? {
 // the index to give `insert_free` for an item that's dropped there, even if a pin holds the
 // position.
 pub fn PinList.free_before(self, position: Int) -> Int? {
+  claim never allocates
+  claim cost.steps() <= search_steps
   claim (result is not none) == (0 <= position <= @size())
   claim if result is some(count) {
     0 <= count <= @free_items.size and every index in 0..@free_items.size {

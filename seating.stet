@@ -3,6 +3,11 @@
 // Only the held positions are stored, so each question is a binary search of the pins, however long
 // the list is. A pin is known here by its rank, which is 0 for the strongest.
 
+import cost
+
+// A binary search halves its range at each step, so no list needs more steps than an Int has bits.
+pub const search_steps = 64
+
 type Seat { position: Size, rank: Size }
 
 pub type Seating { seats: List<Seat> }
@@ -21,6 +26,7 @@ pub fn Seating.new() -> Seating {
 }
 
 fn Seating.held_before(self, position: Int) -> Size {
+  claim cost.steps() <= search_steps
   claim result <= @seats.size and result <= max(position, 0)
   claim every i, seat in @seats { (seat.position < position) == (i < result) }
 
@@ -49,6 +55,7 @@ pub fn Seating.open_before(self, position: Int) -> Int { position - @held_before
 
 // Returns the open position that has `index` open positions before it.
 pub fn Seating.nth_open(self, index: Size) -> Int {
+  claim cost.steps() <= search_steps
   claim @holder(result) is none and @open_before(result) == index
   claim every position: Int { (result < position) == (index < @open_before(position)) }
 
