@@ -17,7 +17,10 @@ pub type Seating { seats: List<Seat> }
     seat.position >= j and every i in 0..j { @seats[i].position - i <= seat.position - j }
   }
 
+pub spec fn Seating.held_count(self) -> Int { @seats.size }
+
 pub fn Seating.new() -> Seating {
+  claim result.held_count() == 0
   claim every position: Int {
     result.holder(position) is none and result.open_before(position) == position
   }
@@ -42,7 +45,8 @@ pub fn Seating.holder(self, position: Int) -> Size? {
 // Gives an open position to a pin.
 pub fn Seating.hold(edit self, position: Size, rank: Size) {
   proved require @holder(position) is none
-  claim @holder(position) == rank
+  claim cost.steps() <= search_steps + @held_count()
+  claim @holder(position) == rank and @held_count() == (old self).held_count() + 1
   claim every other: Int {
     other == position or @holder(other) == (old self).holder(other)
   }
