@@ -91,6 +91,7 @@ pub spec fn PinList.has_retired(self, id: PinId) -> Bool {
 
 // Makes a list of these items, with none of them pinned.
 pub fn PinList.new(take items: List<T> = []) -> PinList<T> {
+  claim never panics
   claim identical(result.free_items, old items) and result.pinned.size == 0
 
   layout = Layout.new([], items.size)
@@ -99,6 +100,7 @@ pub fn PinList.new(take items: List<T> = []) -> PinList<T> {
 
 // Counts all the items, both pinned and free.
 pub fn PinList.size(self) -> Size {
+  claim never panics
   claim result == @free_items.size + @pinned.size
 
   @layout.size
@@ -138,6 +140,7 @@ pub fn PinList.position_of(self, slot: Slot) -> Int? {
 // the index to give `insert_free` for an item that's dropped there, even if a pin holds the
 // position.
 pub fn PinList.free_before(self, position: Int) -> Int? {
+  claim never panics
   claim never allocates
   claim cost.steps() <= search_steps
   claim (result is not none) == (0 <= position <= @size())
@@ -151,6 +154,8 @@ pub fn PinList.free_before(self, position: Int) -> Int? {
 }
 
 pub fn PinList.has(self, slot: Slot) -> Bool {
+  claim never panics
+
   match slot {
     :free(index) => 0 <= index < @free_items.size
     :pinned(id) => @pinned.any(pin => pin.id == id)
@@ -174,6 +179,7 @@ pub fn PinList.at(self, position: Int) -> edit T? {
 
 // Returns copies of all the items, as they're displayed.
 pub fn PinList.list<T: Owned + Copy>(self) -> List<T> {
+  claim never panics
   claim result.size == @size()
   claim every position, item in result { identical(@at(position), some(item)) }
 
@@ -185,6 +191,8 @@ pub fn PinList.list<T: Owned + Copy>(self) -> List<T> {
 pub fn PinList.each<T: Owned, E>(self, visit: fn(Int, Slot, T) fails E) fails E {
   var index = 0
   for position in 0..@size() {
+    invariant index == @layout.seating.open_before(position)
+
     if @layout.seating.holder(position) is some(rank) {
       visit(position, :pinned(@pinned[rank].id), @pinned[rank].item)
     } else {
@@ -196,6 +204,7 @@ pub fn PinList.each<T: Owned, E>(self, visit: fn(Int, Slot, T) fails E) fails E 
 
 // Adds a free item after all the other free ones.
 pub fn PinList.push_free(edit self, take item: T) {
+  claim never panics
   claim identical(@free_items, old @free_items + [old item])
   claim identical(@pinned, old @pinned)
 
@@ -205,6 +214,7 @@ pub fn PinList.push_free(edit self, take item: T) {
 
 // Adds a free item so that it has this index, which may be the number of free items.
 pub fn PinList.insert_free(edit self, index: Int, take item: T) fails Problem {
+  claim never panics
   claim succeeds == (0 <= index <= old @free_items.size)
   claim if fails { identical(self, old self) }
   claim if succeeds {
@@ -220,6 +230,7 @@ pub fn PinList.insert_free(edit self, index: Int, take item: T) fails Problem {
 
 // Moves the free item at index `from`, so that its index becomes `to`.
 pub fn PinList.move_free(edit self, from: Int, to: Int) fails Problem {
+  claim never panics
   claim succeeds == ((old self).has(:free(from)) and (old self).has(:free(to)))
   claim if fails { identical(self, old self) }
   claim if succeeds {
@@ -261,6 +272,7 @@ pub fn PinList.retain_free(edit self, keep: fn(T) -> Bool) {
 
 // Replaces all the free items at once, and returns the old ones.
 pub fn PinList.replace_free(edit self, take items: List<T>) -> ignorable List<T> {
+  claim never panics
   claim identical(@free_items, old items) and identical(result, old @free_items)
   claim identical(@pinned, old @pinned)
 
@@ -270,6 +282,7 @@ pub fn PinList.replace_free(edit self, take items: List<T>) -> ignorable List<T>
 
 // Removes an item, whether it's pinned or free, and returns it. It's none if there's no such item.
 pub fn PinList.remove(edit self, slot: Slot) -> T? {
+  claim never panics
   claim identical(result, (old self).get(slot))
   claim if result is none { identical(self, old self) }
   claim if slot is :free(index) and (old self).has(slot) {
@@ -297,6 +310,7 @@ pub fn PinList.add_pinned(
   place: Place,
   priority: Int = 0,
 ) -> ignorable PinId {
+  claim never panics except [out_of_ids]
   claim not (old self).has_given(result) and @has_given(result)
   claim not (old self).has(:pinned(result)) and identical(@get(:pinned(result)), some(old item))
   claim identical(@free_items, old @free_items)
@@ -308,7 +322,7 @@ pub fn PinList.add_pinned(
   }))
 
   id = PinId { number: @next_number }
-  @next_number += 1
+  @next_number = @next_number.checked_add(1) else out_of_ids()
   insert_by_strength(edit @pinned, Pinned { id, item, place, priority })
   @layout = lay_out(@pinned, @free_items.size)
   id
@@ -317,6 +331,7 @@ pub fn PinList.add_pinned(
 // Pins the free item at an index, as if it had been removed and then given to `add_pinned`.
 pub fn PinList.pin_free(edit self, index: Int, place: Place, priority: Int = 0) -> ignorable PinId
     fails Problem {
+  claim never panics except [out_of_ids]
   claim succeeds == (old self).has(:free(index))
   claim if fails { identical(self, old self) }
   claim if succeeds { not (old self).has_given(result) and @has_given(result) }
@@ -339,6 +354,7 @@ pub fn PinList.pin_free(edit self, index: Int, place: Place, priority: Int = 0) 
 // Changes a pin's place or priority. It keeps its id, but counts as the last to have asked, so it
 // can't take a place from a pin with the same priority. Asking again for the same changes nothing.
 pub fn PinList.repin(edit self, id: PinId, place: Place, priority: Int) fails Problem {
+  claim never panics
   claim succeeds == (old self).has(:pinned(id))
   claim if fails { identical(self, old self) }
   claim identical(@free_items, old @free_items)
@@ -362,6 +378,7 @@ pub fn PinList.repin(edit self, id: PinId, place: Place, priority: Int) fails Pr
 
 // Frees a pinned item, and returns its index. It stays between the same free items.
 pub fn PinList.unpin(edit self, id: PinId) -> ignorable Int fails Problem {
+  claim never panics
   claim succeeds == (old self).has(:pinned(id))
   claim if fails { identical(self, old self) }
   claim if succeeds and (old self).rank_of(id) is some(rank) {
@@ -379,6 +396,7 @@ pub fn PinList.unpin(edit self, id: PinId) -> ignorable Int fails Problem {
 
 // Describes one pin. It's none if the list has no such pin.
 pub fn PinList.find_pin(self, id: PinId) -> Pin? {
+  claim never panics
   claim result == @pins().first_where(pin => pin.id == id)
 
   @describe(try @rank_of(id))
@@ -386,6 +404,7 @@ pub fn PinList.find_pin(self, id: PinId) -> Pin? {
 
 // Describes all the pins, strongest first.
 pub fn PinList.pins(self) -> List<Pin> {
+  claim never panics
   claim result.size == @pinned.size
   claim every rank, pin in result { pin == @describe(rank) }
 
@@ -394,6 +413,7 @@ pub fn PinList.pins(self) -> List<Pin> {
 
 // Describes the pins that aren't in their places now, strongest first.
 pub fn PinList.displaced(self) -> List<Pin> {
+  claim never panics
   claim result == @pins().filter(pin => pin.position != places.position_for(pin.place, @size()))
 
   @pins().filter(pin => pin.standing is not :in_place)
@@ -405,6 +425,7 @@ pub fn PinList.displaced(self) -> List<Pin> {
 pub fn PinList.take_reports(edit self) -> List<Pin> {
   spec pins = (old self).pins()
 
+  claim never panics
   claim every pin in result { pins.has(pin) }
   claim every rank, pin in pins {
     result.has(pin) == (displacement(pin, @size()) != (old @pinned)[rank].reported)
@@ -468,6 +489,9 @@ fn displacement(pin: Pin, size: Size) -> Displacement? {
 }
 
 fn PinList.rank_of(self, id: PinId) -> Int? { @pinned.find_where(pin => pin.id == id) }
+
+// It takes 2^63 pins to get here. Starting over would give an old pin's id to a new one.
+fn out_of_ids() -> never { panic("the list has used up its pin ids") }
 
 fn lay_out<T: Owned>(pinned: [Pinned<T>], free_count: Size) -> Layout {
   Layout.new(pinned.map(pin => pin.place), free_count + pinned.size)

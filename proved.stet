@@ -78,6 +78,7 @@ pub proof fn a_displaced_pin_is_as_near_as_it_can_be(list: PinList<Text>, positi
 
 // `at` and `get` lend an item, so they can't have claims of their own. These two stand in for them.
 pub fn look_at(list: PinList<Text>, position: Int) -> Bool {
+  claim never panics
   claim never allocates
   claim cost.steps() <= 2 * search_steps
   claim result == (0 <= position < list.size())
@@ -86,6 +87,7 @@ pub fn look_at(list: PinList<Text>, position: Int) -> Bool {
 }
 
 pub fn look_up(list: PinList<Text>, slot: Slot) -> Bool {
+  claim never panics
   claim never allocates
   claim cost.steps() <= if slot is :free(_) { 0 } else { list.size() - list.free_items.size }
   claim result == list.has(slot)
@@ -163,9 +165,18 @@ fn apply(edit list: PinList<Text>, change: Change) -> PinId? {
   none
 }
 
-// A function that takes a closure only has its claims proved if something calls it.
+// A function that takes a closure only has its claims proved if something calls it. Nor can it
+// claim that it never panics, since a user's closure might, so these callers claim that for it.
 pub fn tidy(edit list: PinList<Text>) {
+  claim never panics
+
   list.retain_free(item => not item.is_empty())
   list.sort_free_with((a, b) => a < b)
   list.sort_free_by(item => item.size)
+}
+
+pub fn visit_all(list: PinList<Text>) {
+  claim never panics
+
+  list.each((_, _, _) => {})
 }
