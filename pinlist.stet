@@ -7,6 +7,8 @@
 
 pub module
 
+must only panic explicitly
+
 import cost
 import ./layout { Layout }
 import ./place as places
@@ -115,8 +117,8 @@ pub fn PinList.slot_at(self, position: Int) -> Slot? {
   claim if result is some(slot) { @has(slot) and @position_of(slot) == position }
 
   if not 0 <= position < @size() { return none }
-  rank = @layout.seating.holder(position) else return :free(@layout.seating.open_before(position))
-  :pinned(@pinned[rank].id)
+  pin = @pin_at(position) else return :free(@layout.seating.open_before(position))
+  :pinned(pin.id)
 }
 
 // Says where an item is displayed. It's none only if the list has no such item.
@@ -132,7 +134,7 @@ pub fn PinList.position_of(self, slot: Slot) -> Int? {
     } else {
       none
     }
-    :pinned(id) => @layout.positions[try @rank_of(id)]
+    :pinned(id) => @pin_position(try @rank_of(id))
   }
 }
 
@@ -173,8 +175,8 @@ pub fn PinList.get(self, slot: Slot) -> edit T? {
 // Like `get`, for the item that's displayed at a position.
 pub fn PinList.at(self, position: Int) -> edit T? {
   if not 0 <= position < @size() { return none }
-  if @layout.seating.holder(position) is some(rank) { return @pinned[rank].item }
-  @free_items[@layout.seating.open_before(position)]
+  if edit @pin_at(position) is some(pin) { return pin.item }
+  @free_items.get(@layout.seating.open_before(position)) else stale_layout()
 }
 
 // Returns copies of all the items, as they're displayed.
@@ -183,7 +185,7 @@ pub fn PinList.list<T: Owned + Copy>(self) -> List<T> {
   claim result.size == @size()
   claim every position, item in result { identical(@at(position), some(item)) }
 
-  List.filled_by(@size(), position => copy (@at(position) else panic("no position is empty")))
+  List.filled_by(@size(), position => copy (@at(position) else stale_layout()))
 }
 
 // Calls `visit` with each item's position, its slot and the item, as they're displayed. It stops at
@@ -193,10 +195,10 @@ pub fn PinList.each<T: Owned, E>(self, visit: fn(Int, Slot, T) fails E) fails E 
   for position in 0..@size() {
     invariant index == @layout.seating.open_before(position)
 
-    if @layout.seating.holder(position) is some(rank) {
-      visit(position, :pinned(@pinned[rank].id), @pinned[rank].item)
+    if @pin_at(position) is some(pin) {
+      visit(position, :pinned(pin.id), pin.item)
     } else {
-      visit(position, :free(index), @free_items[index])
+      visit(position, :free(index), @free_items.get(index) else stale_layout())
       index += 1
     }
   }
@@ -209,7 +211,7 @@ pub fn PinList.push_free(edit self, take item: T) {
   claim identical(@pinned, old @pinned)
 
   @free_items.push(item)
-  @layout = lay_out(@pinned, @free_items.size)
+  @layout = lay_out(@pinned, @free_items)
 }
 
 // Adds a free item so that it has this index, which may be the number of free items.
@@ -225,7 +227,7 @@ pub fn PinList.insert_free(edit self, index: Int, take item: T) fails Problem {
 
   if not 0 <= index <= @free_items.size { fail :no_such_index(index) }
   @free_items.insert(index, item)
-  @layout = lay_out(@pinned, @free_items.size)
+  @layout = lay_out(@pinned, @free_items)
 }
 
 // Moves the free item at index `from`, so that its index becomes `to`.
@@ -267,7 +269,7 @@ pub fn PinList.retain_free(edit self, keep: fn(T) -> Bool) {
   claim identical(@pinned, old @pinned)
 
   @free_items.retain(keep)
-  @layout = lay_out(@pinned, @free_items.size)
+  @layout = lay_out(@pinned, @free_items)
 }
 
 // Replaces all the free items at once, and returns the old ones.
@@ -276,7 +278,7 @@ pub fn PinList.replace_free(edit self, take items: List<T>) -> ignorable List<T>
   claim identical(@free_items, old items) and identical(result, old @free_items)
   claim identical(@pinned, old @pinned)
 
-  @layout = lay_out(@pinned, items.size)
+  @layout = lay_out(@pinned, items)
   replace(edit @free_items, items)
 }
 
@@ -298,7 +300,7 @@ pub fn PinList.remove(edit self, slot: Slot) -> T? {
     :pinned(id) => @pinned.remove(try @rank_of(id)).item
   }
 
-  @layout = lay_out(@pinned, @free_items.size)
+  @layout = lay_out(@pinned, @free_items)
   item
 }
 
@@ -324,7 +326,7 @@ pub fn PinList.add_pinned(
   id = PinId { number: @next_number }
   @next_number = @next_number.checked_add(1) else out_of_ids()
   insert_by_strength(edit @pinned, Pinned { id, item, place, priority })
-  @layout = lay_out(@pinned, @free_items.size)
+  @layout = lay_out(@pinned, @free_items)
   id
 }
 
@@ -373,7 +375,7 @@ pub fn PinList.repin(edit self, id: PinId, place: Place, priority: Int) fails Pr
   pin.place = place
   pin.priority = priority
   insert_by_strength(edit @pinned, pin)
-  @layout = lay_out(@pinned, @free_items.size)
+  @layout = lay_out(@pinned, @free_items)
 }
 
 // Frees a pinned item, and returns its index. It stays between the same free items.
@@ -388,9 +390,10 @@ pub fn PinList.unpin(edit self, id: PinId) -> ignorable Int fails Problem {
   }
 
   rank = @rank_of(id) else fail :no_such_pin(id)
-  index = @layout.seating.open_before(@layout.positions[rank])
+  index = @layout.seating.open_before(@pin_position(rank))
+  if not 0 <= index <= @free_items.size { stale_layout() }
   @free_items.insert(index, @pinned.remove(rank).item)
-  @layout = lay_out(@pinned, @free_items.size)
+  @layout = lay_out(@pinned, @free_items)
   index
 }
 
@@ -463,12 +466,12 @@ fn PinList.describe(self, rank: Int) -> Pin {
   }
 
   pin = @pinned[rank]
-  position = @layout.positions[rank]
+  position = @pin_position(rank)
   wanted = places.position_for(pin.place, @size())
   standing: Standing = if position == wanted {
     :in_place
-  } else if @layout.seating.holder(wanted) is some(rival) {
-    :outranked(@pinned[rival].id)
+  } else if @pin_at(wanted) is some(rival) {
+    :outranked(rival.id)
   } else {
     :too_short
   }
@@ -477,7 +480,7 @@ fn PinList.describe(self, rank: Int) -> Pin {
 }
 
 fn displacement(pin: Pin, size: Size) -> Displacement? {
-  require 0 <= pin.position < size
+  proved require 0 <= pin.position < size
   claim never panics
   claim (result is none) == (pin.standing is :in_place)
 
@@ -488,13 +491,29 @@ fn displacement(pin: Pin, size: Size) -> Displacement? {
   }
 }
 
-fn PinList.rank_of(self, id: PinId) -> Int? { @pinned.find_where(pin => pin.id == id) }
+fn PinList.rank_of(self, id: PinId) -> Int? {
+  claim if result is some(rank) { 0 <= rank < @pinned.size }
+
+  @pinned.find_where(pin => pin.id == id)
+}
+
+// Returns the pin that's displayed at a position, if there is one.
+fn PinList.pin_at(self, position: Int) -> edit Pinned<T>? {
+  @pinned.get(try @layout.seating.holder(position)) else stale_layout()
+}
+
+fn PinList.pin_position(self, rank: Int) -> Size { @layout.positions.get(rank) else stale_layout() }
+
+// The `never panics` claims prove that nothing gets here. A plain index won't do in its place,
+// since a user's release has to prove this file's guards again for their items, without PinList's
+// claims.
+fn stale_layout() -> never { panic("the layout doesn't match the list's items") }
 
 // It takes 2^63 pins to get here. Starting over would give an old pin's id to a new one.
 fn out_of_ids() -> never { panic("the list has used up its pin ids") }
 
-fn lay_out<T: Owned>(pinned: [Pinned<T>], free_count: Size) -> Layout {
-  Layout.new(pinned.map(pin => pin.place), free_count + pinned.size)
+fn lay_out<T: Owned>(pinned: [Pinned<T>], free_items: [T]) -> Layout {
+  Layout.new(pinned.map(pin => pin.place), free_items.size + pinned.size)
 }
 
 fn insert_by_strength<T: Owned>(edit pinned: List<Pinned<T>>, take pin: Pinned<T>) {

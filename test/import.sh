@@ -1,0 +1,83 @@
+#!/bin/sh
+# Adds the package to a new project, and releases a program that makes every call. A user's release
+# proves the generic code's guards again, and can reject one that this project's own proof accepts.
+set -eu
+
+package=$PWD
+scratch=$(mktemp -d)
+trap 'rm -rf "$scratch"' EXIT
+stet new "$scratch/user" tool empty
+cd "$scratch/user"
+
+stet add "$package" lists/pinlist 2>&1 | tee ../added
+if grep -q 'unproved guard' ../added; then
+  echo 'stet add warns users of unproved guards' >&2
+  exit 1
+fi
+
+# Unlike those in proved.stet, these items can't be copied, and these closures log, count and fail.
+cat > src/main.stet <<'END'
+must only panic explicitly
+
+import lists/pinlist { PinList }
+
+unique type Track { title: Text, rating: F64 }
+data Unrated {}
+
+fn main() {
+  var list = PinList<Track>.new()
+  list.push_free(Track { title: "b", rating: 2.0 })
+  list.insert_free(0, Track { title: "c", rating: 3.0 })
+  list.push_free(Track { title: "a", rating: 1.0 })
+  list.move_free(0, 1)
+  opener = list.add_pinned(Track { title: "O", rating: 5.0 }, :front(0))
+  closer = list.pin_free(0, :front(0))
+  list.repin(closer, :back(0), 1)
+  list.unpin(closer)
+  _ = list.replace_free(list.replace_free([]))
+
+  var calls = 0
+  list.retain_free(track => {
+    Log.line("keeping a track")
+    track.rating > 0.0
+  })
+
+  list.sort_free_with((a, b) => {
+    calls += 1
+    a.rating > b.rating
+  })
+
+  list.sort_free_by(track => {
+    calls += 1
+    track.rating
+  })
+
+  if edit list.at(0) is some(track) { track.title.add("!") }
+  if edit list.get(:free(0)) is some(track) { track.title.add("?") }
+  list.each((_, _, track) => {
+    if track.rating.is_nan() { fail Unrated {} }
+    Console.print(track.title)
+  })
+
+  if list.find_pin(opener) is some(pin) and list.slot_at(pin.position) is some(slot) {
+    Console.print("{list.has(slot) and list.position_of(slot) == 0 and list.free_before(2) == 1}")
+  }
+
+  Console.print("{list.size()} items, {list.pins().size} pinned, {list.displaced().size} displaced")
+  Console.print(PinList<Text>.new(["x", "y"]).list().join(" "))
+  _ = list.remove(:pinned(opener))
+  Log.line("{calls} calls, and {list.take_reports().size} reports")
+}
+END
+
+stet release
+out/main > ../printed
+diff - ../printed <<'END'
+O!
+a?
+b
+c
+true
+4 items, 1 pinned, 0 displaced
+x y
+END
