@@ -250,6 +250,10 @@ pub fn PinList.move_free(edit self, from: Int, to: Int) fails Problem {
 // Sorts the free items by a key. Those that tie keep their order.
 pub fn PinList.sort_free_by<T: Owned, K: Ordered>(edit self, key: fn(T) -> K) {
   claim is_permutation(@free_items, old @free_items)
+  claim if is_strict_weak_order(old @free_items, (a, b) => key(a) < key(b)) {
+    is_stable_sort(@free_items, old @free_items, (a, b) => key(a) < key(b))
+  }
+
   claim identical(@pinned, old @pinned) and identical(@layout, old @layout)
 
   @free_items.sort_by(key)
@@ -258,6 +262,10 @@ pub fn PinList.sort_free_by<T: Owned, K: Ordered>(edit self, key: fn(T) -> K) {
 // Sorts the free items. `before(a, b)` says whether a comes first, so compare with `<` or `>`.
 pub fn PinList.sort_free_with(edit self, before: fn(T, T) -> Bool) {
   claim is_permutation(@free_items, old @free_items)
+  claim if is_strict_weak_order(old @free_items, before) {
+    is_stable_sort(@free_items, old @free_items, before)
+  }
+
   claim identical(@pinned, old @pinned) and identical(@layout, old @layout)
 
   @free_items.sort_with(before)
@@ -524,6 +532,17 @@ fn insert_by_strength<T: Owned>(edit pinned: List<Pinned<T>>, take pin: Pinned<T
 spec fn with_pin<T: Owned>(pinned: [Pinned<T>], pin: Pinned<T>) -> [Pinned<T>] {
   rank = pinned.find_where(other => other.priority < pin.priority) else pinned.size
   inserted(pinned, rank, pin)
+}
+
+// Whether the items are in order, and those that tie are in the order that they had.
+spec fn is_stable_sort<Item: Exact>(
+  items: [Item],
+  unsorted: [Item],
+  before: fn(Item, Item) -> Bool,
+) -> Bool {
+  keeps_ties(items, unsorted, before) and every later, item in items {
+    every earlier in 0..later { not before(item, items[earlier]) }
+  }
 }
 
 spec fn inserted<Item: Exact>(items: [Item], index: Int, item: Item) -> [Item] {

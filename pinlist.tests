@@ -72,6 +72,17 @@ test "pins stay put through every edit of the free items" {
   expect shown(list) == "efTgZ"
 }
 
+test "free items that tie in a sort keep their order" {
+  var list = page("bBAa")
+  if each(true, false) {
+    list.sort_free_by(item => item.lower_ascii())
+  } else {
+    list.sort_free_with((a, b) => a.lower_ascii() < b.lower_ascii())
+  }
+
+  expect shown(list) == "AaTbBZ"
+}
+
 test "pins give way as the list shrinks, and return as it grows" {
   var list = page("ab")
   _ = list.remove(:free(0))

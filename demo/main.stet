@@ -2,7 +2,7 @@
 // goes.
 import pinlist { Pin, PinId, PinList }
 
-data Story { title: Text, views: Int = 0 }
+data Story { title: Text, views: Size = 0 }
 
 fn title_of(page: PinList<Story>, id: PinId) -> Text {
   page.get(:pinned(id))?.title else panic("a fresh report only names pins that are in the list")
