@@ -82,6 +82,12 @@ pub type PinList<T: Owned> {
         and if (old self).has_retired(id) { @has_retired(id) }
     }
   }
+  // No edit uses up a pin's news, or makes any up, and a new pin hasn't been reported.
+  claim every pub method except [get, at, take_reports] {
+    every id: PinId {
+      if @has(:pinned(id)) { @last_report(id) == (old self).last_report(id) }
+    }
+  }
 
 // Whether the list has ever given a pin this id.
 pub spec fn PinList.has_given(self, id: PinId) -> Bool { id.number < @next_number }
@@ -89,6 +95,12 @@ pub spec fn PinList.has_given(self, id: PinId) -> Bool { id.number < @next_numbe
 // Whether this id's pin has been removed or unpinned.
 pub spec fn PinList.has_retired(self, id: PinId) -> Bool {
   @has_given(id) and not @has(:pinned(id))
+}
+
+// The reason and the place that `take_reports` last gave, if it said that this pin was displaced.
+pub spec fn PinList.last_report(self, id: PinId) -> (Standing, Place)? {
+  told = try @pinned[try @rank_of(id)].reported
+  (told.standing, told.shown_at)
 }
 
 // Makes a list of these items, with none of them pinned.
@@ -491,6 +503,11 @@ fn displacement(pin: Pin, size: Size) -> Displacement? {
   proved require 0 <= pin.position < size
   claim never panics
   claim (result is none) == (pin.standing is :in_place)
+  claim if result is some(moved) {
+    moved.standing == pin.standing
+      and places.position_for(moved.shown_at, size) == pin.position
+      and (moved.shown_at is :front(_)) == (pin.place is :front(_))
+  }
 
   if pin.standing is :in_place { return none }
   Displacement {

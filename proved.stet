@@ -2,7 +2,7 @@
 // here runs, and the package's users can't import it.
 
 import cost
-import ./pinlist { PinId, PinList, Place, Slot }
+import ./pinlist { PinId, PinList, Place, Slot, Standing }
 import ./place { is_nearer, position_for }
 import ./seating { search_steps }
 
@@ -142,6 +142,40 @@ pub fn a_stale_id_finds_nothing(edit list: PinList<Text>, id: PinId, changes: [C
   }
 
   true
+}
+
+// An editor who takes the reports after each change hears of just the pins that it made news of.
+pub fn every_move_is_reported(
+  edit list: PinList<Text>,
+  change: Change,
+  id: PinId,
+) -> ProofOnly<Bool> {
+  claim result
+
+  _ = list.take_reports()
+  spec before = situation(list, id)
+  prove list.last_report(id) == before
+  _ = apply(edit list, change) catch _ {}
+  spec after = situation(list, id)
+  pin = list.find_pin(id) else return proof_only(true)
+  prove list.has(:pinned(id))
+  prove list.last_report(id) == before
+  reports = list.take_reports()
+  proof_only(reports.has(pin) == (after != before))
+}
+
+// Why a pin is displaced, and how far it is from its own end. It's none for any other id.
+spec fn situation(list: PinList<Text>, id: PinId) -> (Standing, Place)? {
+  pin = try list.find_pin(id)
+  if pin.standing is :in_place { return none }
+  (
+    pin.standing,
+    if pin.place is :front(_) {
+      :front(pin.position)
+    } else {
+      :back(list.size() - 1 - pin.position)
+    },
+  )
 }
 
 // Returns the new pin's id, if the change made one.
