@@ -95,6 +95,29 @@ pub fn look_up(list: PinList<Text>, slot: Slot) -> Bool {
   list.get(slot) is not none
 }
 
+// Writing through `get` changes just that item, and moves nothing.
+pub fn write_slot(edit list: PinList<Text>, slot: Slot, text: Text) {
+  claim never panics
+  claim every other: Slot {
+    list.position_of(other) == (old list).position_of(other)
+      and list.get(other)
+        == if other == slot and list.has(slot) { text } else { (old list).get(other) }
+  }
+
+  if edit list.get(slot) is some(item) { item = text }
+}
+
+// Likewise for `at`.
+pub fn write_position(edit list: PinList<Text>, position: Int, text: Text) {
+  claim never panics
+  claim every slot: Slot {
+    list.position_of(slot) == (old list).position_of(slot)
+      and list.get(slot) == if list.slot_at(position) == slot { text } else { (old list).get(slot) }
+  }
+
+  if edit list.at(position) is some(item) { item = text }
+}
+
 // Every way that a user can change a list.
 pub type Change =
   | push(Text)
@@ -192,8 +215,8 @@ fn apply(edit list: PinList<Text>, change: Change) -> PinId? {
     :repin(id, place, priority) => list.repin(id, place, priority)
     :unpin(id) => list.unpin(id)
     :take_reports => _ = list.take_reports()
-    :write_slot(slot, text) => if edit list.get(slot) is some(item) { item = text }
-    :write_position(position, text) => if edit list.at(position) is some(item) { item = text }
+    :write_slot(slot, text) => write_slot(edit list, slot, text)
+    :write_position(position, text) => write_position(edit list, position, text)
   }
 
   none
@@ -209,8 +232,21 @@ pub fn tidy(edit list: PinList<Text>) {
   list.sort_free_by(item => item.size)
 }
 
-pub fn visit_all(list: PinList<Text>) {
+// `each` visits every position once, in order, with the slot and the item that are displayed there.
+pub fn each_visits_what_is_displayed(list: PinList<Text>) -> Bool {
   claim never panics
+  claim result
 
-  list.each((_, _, _) => {})
+  var count = 0, is_right = true
+  list.each((position, slot, item) => {
+    invariant is_right
+
+    is_right = is_right
+      and position == count
+      and list.slot_at(position) == slot
+      and list.at(position) == item
+    count += 1
+  })
+
+  is_right and count == list.size()
 }
