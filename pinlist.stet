@@ -230,6 +230,7 @@ pub fn PinList.push_free(edit self, take item: T) {
 pub fn PinList.insert_free(edit self, index: Int, take item: T) fails Problem {
   claim never panics
   claim succeeds == (0 <= index <= old @free_items.size)
+  claim if fails { fails :no_such_index(index) }
   claim if fails { identical(self, old self) }
   claim if succeeds {
     identical(@free_items, inserted(old @free_items, index, old item))
@@ -246,6 +247,10 @@ pub fn PinList.insert_free(edit self, index: Int, take item: T) fails Problem {
 pub fn PinList.move_free(edit self, from: Int, to: Int) fails Problem {
   claim never panics
   claim succeeds == ((old self).has(:free(from)) and (old self).has(:free(to)))
+  claim if fails {
+    fails :no_such_index(bad) and bad == if @has(:free(from)) { to } else { from }
+  }
+
   claim if fails { identical(self, old self) }
   claim if succeeds {
     identical(@free_items, inserted((old @free_items).without(from), to, (old @free_items)[from]))
@@ -355,6 +360,7 @@ pub fn PinList.pin_free(edit self, index: Int, place: Place, priority: Int = 0) 
     fails Problem {
   claim never panics except [out_of_ids]
   claim succeeds == (old self).has(:free(index))
+  claim if fails { fails :no_such_index(index) }
   claim if fails { identical(self, old self) }
   claim if succeeds { not (old self).has_given(result) and @has_given(result) }
 
@@ -378,6 +384,7 @@ pub fn PinList.pin_free(edit self, index: Int, place: Place, priority: Int = 0) 
 pub fn PinList.repin(edit self, id: PinId, place: Place, priority: Int) fails Problem {
   claim never panics
   claim succeeds == (old self).has(:pinned(id))
+  claim if fails { fails :no_such_pin(id) }
   claim if fails { identical(self, old self) }
   claim identical(@free_items, old @free_items)
   claim if (old self).rank_of(id) is some(rank) {
@@ -402,6 +409,7 @@ pub fn PinList.repin(edit self, id: PinId, place: Place, priority: Int) fails Pr
 pub fn PinList.unpin(edit self, id: PinId) -> ignorable Int fails Problem {
   claim never panics
   claim succeeds == (old self).has(:pinned(id))
+  claim if fails { fails :no_such_pin(id) }
   claim if fails { identical(self, old self) }
   claim if succeeds and (old self).rank_of(id) is some(rank) {
     (old self).free_before((old @layout).positions[rank]) == result

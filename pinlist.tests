@@ -42,6 +42,9 @@ test "an item can be changed where it is" {
   if edit list.get(:pinned(id)) is some(item) { item.add("!") }
   if edit list.at(1) is some(item) { item.add("?") }
   expect shown(list) == "X!a?b"
+  if edit list.at(0) is some(item) { item.add("?") }
+  if edit list.get(:free(1)) is some(item) { item.add("!") }
+  expect shown(list) == "X!?a?b!"
 }
 
 // T is pinned third, and Z is pinned last.
@@ -186,6 +189,21 @@ test "what isn't in the list can't be pinned, moved or unpinned" {
   expect list.repin(id, :back(0), 0) fails :no_such_pin(_)
   expect list.pin_free(each(-1, 2), :back(0)) fails :no_such_index(_)
   expect shown(list) == "ab"
+}
+
+test "a problem names the index or the pin that isn't there" {
+  var list = letters("ab")
+  expect list.move_free(7, 0) fails :no_such_index(7)
+  expect "{Problem.no_such_index(7)}" == "index 7 is outside the list's free items"
+  id = list.pin_free(0, :front(0))
+  expect "{Problem.no_such_pin(id)}" == "pin 0 isn't in the list"
+}
+
+test "a pin's priority is 0 unless one is given" {
+  var list = letters("a")
+  list.add_pinned("X", :front(0))
+  list.pin_free(0, :back(0))
+  expect list.pins().map(pin => pin.priority) == [0, 0]
 }
 
 fn standings(pins: [Pin]) -> List<(PinId, Int, Standing)> {
