@@ -1,4 +1,6 @@
 fn seating_of(positions: [Size]) -> Seating {
+  require Set.of(positions).size == positions.size
+
   var seating = Seating.new()
   for rank, position in positions { seating.hold(position, rank) }
   seating
