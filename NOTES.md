@@ -17,6 +17,9 @@
 4. A displaced pin is in the nearest open place.
 5. Every displaced pin is reported, with the true reason, and no other pin is said to be displaced.
 6. Translating a displayed position to a free-flowing one, or back, leads to the same item.
+7. Translating never lays out the pins again, or looks through the free items.
+8. A list never gives a pin's id to another pin.
+9. No call panics, unless the caller's closure does, or the list has used up its 2^63 - 1 ids.
 
 ## Other rules
 - A pin whose place or priority is changed keeps its id, but counts as the last to have asked.

@@ -90,13 +90,33 @@ are in [pinlist.stet](pinlist.stet).
 - Every position that's nearer to a displaced pin's place is held by a stronger pin, or by one that's
   in its own place.
 - `displaced()` lists exactly the pins that are out of their places, each with a true reason.
-- `slot_at` and `position_of` undo each other, and never panic. Nor does laying out the pins.
-- Each edit adds, moves or removes just the items that it was asked to, and a sort loses none. An
-  edit fails only for a bad index or id, and then changes nothing.
+- `take_reports()` returns exactly the pins that have been displaced, have returned, or are displaced
+  for another reason or at another distance from their own end, since it was last called.
+- `slot_at` and `position_of` undo each other. `list()` and `each` give every item once, as displayed.
+- Each edit adds, moves or removes just the items that it was asked to, and writing through `get` or
+  `at` changes just that item. An edit fails only for a bad index or id, which it names, and then
+  changes nothing.
+- A sort loses no item. If your comparison is a valid order, as `<` is and `<=` isn't, it puts the free
+  items in that order, and those that tie keep theirs.
+- A list never gives a pin's id to another pin. Once the pin has gone, its id finds nothing.
+- Translating never rebuilds anything. `slot_at`, `position_of`, `free_before`, `at` and `get` allocate
+  nothing, and take at most 128 steps, or one for each pin if they're given an id. A step is about one
+  iteration of a loop. Laying out p pins takes O(p²) steps, however long the list is.
+- No call panics, whatever index, position, place, priority or id it's given. The one exception is
+  adding a pin to a list that has already given out 2^63 - 1 ids.
 
-The proofs are checked for the item types and closures that this project uses, such as Text, and
-otherwise cover the calls that return. Some indexes and sums are checked at run time.
+### Where the proofs stop
 
-That the sorts put the items in order, what `each` visits, changing an item through `get` or `at`,
-and just which changes `take_reports` counts as news are only tested. The tests also run generated
-edits beside a plain model that fills in the whole page each time.
+- They're checked for the item types and closures that this project uses, such as Text. A closure of
+  your own can still panic, and a program can still run out of memory.
+- A copy of a list is another list, so the two may give the same id to different new pins.
+- `stet add` mentions two calls of `panic`. One is for running out of ids. The other is a check at run
+  time that the layout matches the items, which is proved never to fail.
+
+### What's only tested
+
+The default priority and the wording of a `Problem` are only tested. The times under Cost were
+measured by hand, and nothing checks the cost of an edit apart from its layout.
+
+The tests also run generated edits beside a plain model that fills in the whole page each time, and
+[test/import.sh](test/import.sh) releases a separate program that makes every call.
