@@ -91,7 +91,8 @@ are in [pinlist.stet](pinlist.stet).
   in its own place.
 - `displaced()` lists exactly the pins that are out of their places, each with a true reason.
 - `take_reports()` returns exactly the pins that have been displaced, have returned, or are displaced
-  for another reason or at another distance from their own end, since it was last called.
+  for another reason or at another distance from their own end, since it was last called. It gives
+  each once.
 - `slot_at` and `position_of` undo each other. `list()` and `each` give every item once, as displayed.
 - Each edit adds, moves or removes just the items that it was asked to, and writing through `get` or
   `at` changes just that item. An edit fails only for a bad index or id, which it names, and then
@@ -115,8 +116,8 @@ are in [pinlist.stet](pinlist.stet).
 
 ### What's only tested
 
-The default priority and the wording of a `Problem` are only tested. The times under Cost were
-measured by hand, and nothing checks the cost of an edit apart from its layout.
+The order of the reports, the default priority and the wording of a `Problem` are only tested. The
+times under Cost were measured by hand, and nothing checks the cost of an edit apart from its layout.
 
 The tests also run generated edits beside a plain model that fills in the whole page each time, and
 [test/import.sh](test/import.sh) releases a separate program that makes every call.

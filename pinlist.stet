@@ -458,6 +458,10 @@ pub fn PinList.take_reports(edit self) -> List<Pin> {
 
   claim never panics
   claim every pin in result { pins.has(pin) }
+  claim every later, pin in result {
+    every earlier in 0..later { result[earlier].id != pin.id }
+  }
+
   claim every rank, pin in pins {
     result.has(pin) == (displacement(pin, @size()) != (old @pinned)[rank].reported)
   }
@@ -470,6 +474,14 @@ pub fn PinList.take_reports(edit self) -> List<Pin> {
 
   var reports = List<Pin>()
   for rank, pin in @pins() {
+    invariant every report in reports {
+      any done in 0..rank { pins[done] == report }
+    }
+
+    invariant every later, report in reports {
+      every earlier in 0..later { reports[earlier].id != report.id }
+    }
+
     now = displacement(pin, @layout.size)
     if now != @pinned[rank].reported { reports.push(pin) }
     @pinned[rank].reported = now

@@ -167,18 +167,23 @@ pub fn a_stale_id_finds_nothing(edit list: PinList<Text>, id: PinId, changes: [C
   true
 }
 
-// An editor who takes the reports after each change hears of just the pins that it made news of.
+// However many changes are made between two reports, an editor hears of just the pins with news.
 pub fn every_move_is_reported(
   edit list: PinList<Text>,
-  change: Change,
+  changes: [Change],
   id: PinId,
 ) -> ProofOnly<Bool> {
+  require changes.all(change => change is not :take_reports)
   claim result
 
   _ = list.take_reports()
   spec before = situation(list, id)
-  prove list.last_report(id) == before
-  _ = apply(edit list, change) catch _ {}
+  for change in changes {
+    invariant list.has_retired(id) or list.last_report(id) == before
+
+    _ = apply(edit list, change) catch _ {}
+  }
+
   spec after = situation(list, id)
   pin = list.find_pin(id) else return proof_only(true)
   prove list.has(:pinned(id))
@@ -191,14 +196,10 @@ pub fn every_move_is_reported(
 spec fn situation(list: PinList<Text>, id: PinId) -> (Standing, Place)? {
   pin = try list.find_pin(id)
   if pin.standing is :in_place { return none }
-  (
-    pin.standing,
-    if pin.place is :front(_) {
-      :front(pin.position)
-    } else {
-      :back(list.size() - 1 - pin.position)
-    },
-  )
+  match pin.place {
+    :front(_) => (pin.standing, :front(pin.position))
+    :back(_) => (pin.standing, :back(list.size() - 1 - pin.position))
+  }
 }
 
 // Returns the new pin's id, if the change made one.
