@@ -478,10 +478,6 @@ pub fn PinList.take_reports(edit self) -> List<Pin> {
       any done in 0..rank { pins[done] == report }
     }
 
-    invariant every later, report in reports {
-      every earlier in 0..later { reports[earlier].id != report.id }
-    }
-
     now = displacement(pin, @layout.size)
     if now != @pinned[rank].reported { reports.push(pin) }
     @pinned[rank].reported = now

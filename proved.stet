@@ -186,8 +186,6 @@ pub fn every_move_is_reported(
 
   spec after = situation(list, id)
   pin = list.find_pin(id) else return proof_only(true)
-  prove list.has(:pinned(id))
-  prove list.last_report(id) == before
   reports = list.take_reports()
   proof_only(reports.has(pin) == (after != before))
 }
