@@ -100,9 +100,8 @@ are in [pinlist.stet](pinlist.stet).
 - A sort loses no item. If your comparison is a valid order, as `<` is and `<=` isn't, it puts the free
   items in that order, and those that tie keep theirs.
 - A list never gives a pin's id to another pin. Once the pin has gone, its id finds nothing.
-- Translating never rebuilds anything. `slot_at`, `position_of`, `free_before`, `at` and `get` allocate
-  nothing, and take at most 128 steps, or one for each pin if they're given an id. A step is about one
-  iteration of a loop. Laying out p pins takes O(p²) steps, however long the list is.
+- Translating never rebuilds the list or its layout: `slot_at`, `position_of`, `free_before`, `at`
+  and `get` only read the list, and allocate nothing. The compiler checks that.
 - No call panics, whatever index, position, place, priority or id it's given. The one exception is
   adding a pin to a list that has already given out 2^63 - 1 ids.
 
@@ -116,8 +115,11 @@ are in [pinlist.stet](pinlist.stet).
 
 ### What's only tested
 
-The order of the reports, the default priority and the wording of a `Problem` are only tested. The
-times under Cost were measured by hand, and nothing checks the cost of an edit apart from its layout.
+The order of the reports, the default priority and the wording of a `Problem` are only tested.
+
+So is the cost. [test/growth.sh](test/growth.sh) checks that the work of a translation grows with the
+logarithm of the pins, and that neither it nor a layout grows with the list's length. The times under
+Cost were measured by hand, and nothing checks the rest of an edit's cost.
 
 The tests also run generated edits beside a plain model that fills in the whole page each time, and
 [test/import.sh](test/import.sh) releases a separate program that makes every call.

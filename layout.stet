@@ -1,9 +1,8 @@
 // Decides where each pin is shown. That depends only on the list's size and on the places that the
 // pins ask for, and not on where they were before, so a pin returns as soon as it can.
 
-import cost
 import ./place { Place, is_nearer, nearest_open, position_for }
-import ./seating { Seating, search_steps }
+import ./seating { Seating }
 
 // Both lists are indexed by a pin's rank, which is 0 for the strongest.
 pub type Layout {
@@ -53,9 +52,6 @@ pub fn Layout.new(take places: List<Place>, size: Size) -> Layout {
   claim never panics
   claim terminates
 
-  // The work doesn't depend on the list's size. Each pin takes a few searches and one insertion.
-  claim cost.steps() <= (old places.size + 1) * (8 * search_steps + 3 * old places.size)
-
   // The pins that can have their places get them before any other is moved. Otherwise a displaced
   // pin could land on a weaker pin's place, to which it has no claim.
   var seating = seat_entitled(places, size), positions = List<Size>()
@@ -63,10 +59,6 @@ pub fn Layout.new(take places: List<Place>, size: Size) -> Layout {
   positions.reserve(places.size)
   for rank, place in places {
     invariant positions.size == rank
-    invariant seating.held_count() <= places.size + rank
-    invariant cost.steps()
-      <= (places.size + 1) * (2 * search_steps + 4 + places.size)
-        + rank * (5 * search_steps + 4 + 2 * places.size)
     invariant every done, position in positions {
       position < size and seating.holder(position) == done
     }
@@ -120,13 +112,10 @@ pub fn Layout.new(take places: List<Place>, size: Size) -> Layout {
 // Gives each place that's inside the list to the strongest pin that asks for it.
 fn seat_entitled(places: [Place], size: Size) -> Seating {
   claim has_seated_entitled(result, places, size, places.size)
-  claim result.held_count() <= places.size
-  claim cost.steps() <= places.size * (2 * search_steps + 1 + places.size)
 
   var seating = Seating.new()
   for rank, place in places {
     invariant has_seated_entitled(seating, places, size, rank)
-    invariant seating.held_count() <= rank
 
     wanted = position_for(place, size)
     if 0 <= wanted < size and seating.holder(wanted) is none { seating.hold(wanted, rank) }

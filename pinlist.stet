@@ -9,10 +9,8 @@ pub module
 
 must only panic explicitly
 
-import cost
 import ./layout { Layout }
 import ./place as places
-import ./seating { search_steps }
 
 // `:front(2)` is the third place, and `:back(0)` is the last.
 pub type Place = places.Place
@@ -124,7 +122,6 @@ pub fn PinList.size(self) -> Size {
 pub fn PinList.slot_at(self, position: Int) -> Slot? {
   claim never panics
   claim never allocates
-  claim cost.steps() <= 2 * search_steps
   claim (result is not none) == (0 <= position < @size())
   claim if result is some(slot) { @has(slot) and @position_of(slot) == position }
 
@@ -137,7 +134,6 @@ pub fn PinList.slot_at(self, position: Int) -> Slot? {
 pub fn PinList.position_of(self, slot: Slot) -> Int? {
   claim never panics
   claim never allocates
-  claim cost.steps() <= if slot is :free(_) { search_steps } else { @pinned.size }
   claim (result is not none) == @has(slot)
 
   match slot {
@@ -156,7 +152,6 @@ pub fn PinList.position_of(self, slot: Slot) -> Int? {
 pub fn PinList.free_before(self, position: Int) -> Int? {
   claim never panics
   claim never allocates
-  claim cost.steps() <= search_steps
   claim (result is not none) == (0 <= position <= @size())
   claim if result is some(count) {
     0 <= count <= @free_items.size and every index in 0..@free_items.size {

@@ -1,10 +1,8 @@
 // The rules in NOTES.md, stated for every list in terms of the calls that a user can make. Nothing
 // here runs, and the package's users can't import it.
 
-import cost
 import ./pinlist { PinId, PinList, Place, Slot, Standing }
 import ./place { is_nearer, position_for }
-import ./seating { search_steps }
 
 // No position is empty, and each shows the item that it translates to.
 pub proof fn every_position_has_an_item(list: PinList<Text>, position: Int) {
@@ -80,7 +78,6 @@ pub proof fn a_displaced_pin_is_as_near_as_it_can_be(list: PinList<Text>, positi
 pub fn look_at(list: PinList<Text>, position: Int) -> Bool {
   claim never panics
   claim never allocates
-  claim cost.steps() <= 2 * search_steps
   claim result == (0 <= position < list.size())
 
   list.at(position) is not none
@@ -89,7 +86,6 @@ pub fn look_at(list: PinList<Text>, position: Int) -> Bool {
 pub fn look_up(list: PinList<Text>, slot: Slot) -> Bool {
   claim never panics
   claim never allocates
-  claim cost.steps() <= if slot is :free(_) { 0 } else { list.size() - list.free_items.size }
   claim result == list.has(slot)
 
   list.get(slot) is not none

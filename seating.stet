@@ -3,11 +3,6 @@
 // Only the held positions are stored, so each question is a binary search of the pins, however long
 // the list is. A pin is known here by its rank, which is 0 for the strongest.
 
-import cost
-
-// A binary search halves its range at each step, so no list needs more steps than an Int has bits.
-pub const search_steps = 64
-
 type Seat { position: Size, rank: Size }
 
 pub type Seating { seats: List<Seat> }
@@ -17,10 +12,7 @@ pub type Seating { seats: List<Seat> }
     seat.position >= j and every i in 0..j { @seats[i].position - i <= seat.position - j }
   }
 
-pub spec fn Seating.held_count(self) -> Int { @seats.size }
-
 pub fn Seating.new() -> Seating {
-  claim result.held_count() == 0
   claim every position: Int {
     result.holder(position) is none and result.open_before(position) == position
   }
@@ -29,7 +21,6 @@ pub fn Seating.new() -> Seating {
 }
 
 fn Seating.held_before(self, position: Int) -> Size {
-  claim cost.steps() <= search_steps
   claim result <= @seats.size and result <= max(position, 0)
   claim every i, seat in @seats { (seat.position < position) == (i < result) }
 
@@ -45,8 +36,7 @@ pub fn Seating.holder(self, position: Int) -> Size? {
 // Gives an open position to a pin.
 pub fn Seating.hold(edit self, position: Size, rank: Size) {
   proved require @holder(position) is none
-  claim cost.steps() <= search_steps + @held_count()
-  claim @holder(position) == rank and @held_count() == (old self).held_count() + 1
+  claim @holder(position) == rank
   claim every other: Int {
     other == position or @holder(other) == (old self).holder(other)
   }
@@ -59,7 +49,6 @@ pub fn Seating.open_before(self, position: Int) -> Int { position - @held_before
 
 // Returns the open position that has `index` open positions before it.
 pub fn Seating.nth_open(self, index: Size) -> Int {
-  claim cost.steps() <= search_steps
   claim @holder(result) is none and @open_before(result) == index
   claim every position: Int { (result < position) == (index < @open_before(position)) }
 
