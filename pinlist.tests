@@ -253,6 +253,23 @@ test "a new reason is reported even though the pin hasn't moved" {
   expect standings(list.take_reports()) == [(weak, 0, :too_short)]
 }
 
+test "a displaced pin that crosses to the same distance from the other end is reported" {
+  var list = letters("ab")
+  id = list.add_pinned("X", :front(9))
+  expect standings(list.take_reports()) == [(id, 2, :too_short)]
+  list.repin(id, :back(9), 0)
+  expect standings(list.take_reports()) == [(id, 0, :too_short)]
+}
+
+test "a displaced pin is reported when it asks for another place that it can't have" {
+  var list = letters("a")
+  id = list.pin_free(0, :back(1))
+  _ = list.take_reports()
+  place = Place.front(1)
+  list.repin(id, place, 0)
+  expect list.take_reports() == [Pin { id, place, priority: 0, position: 0, standing: :too_short }]
+}
+
 test "a pin that leaves and returns between two calls has no news" {
   var list = page("abc")
   list.replace_free(list.replace_free([]))

@@ -179,14 +179,16 @@ fn expect_same_page(list: PinList<Int>, model: Model) {
     == standings.filter(pair => pair.1 != :in_place)
 }
 
-// For each displaced pin, the reason and how far it is from its own end.
-fn Model.displacements(self) -> Map<PinId, (Standing, Int)> {
+// For each displaced pin, the reason and where it's shown, counted from its own end.
+fn Model.displacements(self) -> Map<PinId, (Standing, Place)> {
   page = @page()
-  var found = Map<PinId, (Standing, Int)>()
+  var found = Map<PinId, (Standing, Place)>()
   for pin in @pins {
     standing = @standing(pin, page)
     position = page.find(pin.item) else panic("the model has lost an item")
-    if standing != :in_place { found[pin.id] = (standing, @counted(pin, position)) }
+    offset = @counted(pin, position)
+    shown_at: Place = if pin.request.is_from_back { :back(offset) } else { :front(offset) }
+    if standing != :in_place { found[pin.id] = (standing, shown_at) }
   }
 
   found
@@ -227,4 +229,16 @@ test "a crowded list agrees with the model as it grows and shrinks" {
 
   for _ in 0..80 { steps.push(:remove(u8(rng.below(256)))) }
   expect_agreement(steps.map(step => [step]))
+}
+
+// Generated runs seldom repin a pin that's already been reported, so this tries each way to do it.
+test "repinning gives the model's reports, from any place to any other" {
+  first = Request { is_from_back: each(false, true), offset: each(0..4), priority: 0 }
+  second = Request { is_from_back: each(false, true), offset: each(0..4), priority: each(-1, 0) }
+  var setup: List<Step> = [:add_pinned(first), :refill(each(0..3))]
+  if each(false, true) {
+    setup.push(:add_pinned(Request { is_from_back: true, offset: 0, priority: 1 }))
+  }
+
+  expect_agreement([setup, [:pin(u8(each(0..4)), second)]])
 }
