@@ -265,7 +265,7 @@ test "a displaced pin is reported when it asks for another place that it can't h
   var list = letters("a")
   id = list.pin_free(0, :back(1))
   _ = list.take_reports()
-  place = Place.front(1)
+  place = each(Place.front(1), Place.back(2))
   list.repin(id, place, 0)
   expect list.take_reports() == [Pin { id, place, priority: 0, position: 0, standing: :too_short }]
 }
