@@ -186,6 +186,21 @@ pub fn every_move_is_reported(
   proof_only(reports.has(pin) == (after != before))
 }
 
+// An editor is never left unaware that a pin is out of the place that it now asks for. If that
+// isn't reported after a change, the pin was already out of that very place at the last reports.
+pub fn no_place_is_denied_in_silence(edit list: PinList<Text>, change: Change, id: PinId) -> Bool {
+  require change is not :take_reports
+  claim result
+
+  _ = list.take_reports()
+  known = list.find_pin(id)
+  _ = apply(edit list, change) catch _ {}
+
+  pin = list.find_pin(id) else return true
+  if pin.standing is :in_place or list.take_reports().has(pin) { return true }
+  known is some(was) and was.standing is not :in_place and was.place == pin.place
+}
+
 // Why a pin is displaced, and how far it is from its own end. It's none for any other id.
 spec fn situation(list: PinList<Text>, id: PinId) -> (Standing, Place)? {
   pin = try list.find_pin(id)
