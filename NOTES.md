@@ -28,4 +28,5 @@
   pin moves into the room that it leaves.
 - A pin that's removed or unpinned gets no last report.
 - A displaced pin's moves are measured from the end that it counts from, so one that stays second to
-  last isn't reported again as the list grows. It is if the reason changes.
+  last isn't reported again as the list grows. It is if its place or the reason changes.
+- A displaced pin whose priority is changed isn't reported again, if that makes no difference to it.

@@ -62,7 +62,8 @@ until it's removed or unpinned, and only means something to the list that gave i
 The last two rows describe a pin as a `Pin`, which has its `id`, `place`, `priority`, `position` and
 `standing`. That's `:in_place`, `:too_short`, or `:outranked(id)` with the pin that has its place.
 `take_reports()` returns the pins that have been displaced, moved again or returned since you last
-called it. Call it after each edit to hear of every move, or after several for their net effect.
+called it, including any that was repinned to a place that it can't have. Call it after each edit to
+hear of every move, or after several for their net effect.
 
 A lookup or a removal returns none for what isn't there. Any other edit fails with a `Problem` if
 it's given a bad index or id, and then changes nothing.
@@ -91,8 +92,8 @@ are in [pinlist.stet](pinlist.stet).
   in its own place.
 - `displaced()` lists exactly the pins that are out of their places, each with a true reason.
 - `take_reports()` returns exactly the pins that have been displaced, have returned, or are displaced
-  for another reason or at another distance from their own end, since it was last called. It gives
-  each once.
+  from another place, for another reason or at another distance from their own end, since it was
+  last called. It gives each once.
 - `slot_at` and `position_of` undo each other. `list()` and `each` give every item once, as displayed.
 - Each edit adds, moves or removes just the items that it was asked to, and writing through `get` or
   `at` changes just that item. An edit fails only for a bad index or id, which it names, and then

@@ -44,7 +44,7 @@ Problem is Shown {
 
 // `shown_at` counts from the pin's own end, so that a pin that stays second to last isn't reported
 // again whenever the list grows.
-type Displacement { standing: Standing, shown_at: Place }
+type Displacement { asked_for: Place, standing: Standing, shown_at: Place }
 
 type Pinned<T: Owned> {
   id: PinId,
@@ -95,10 +95,10 @@ pub spec fn PinList.has_retired(self, id: PinId) -> Bool {
   @has_given(id) and not @has(:pinned(id))
 }
 
-// The reason and the place that `take_reports` last gave, if it said that this pin was displaced.
-pub spec fn PinList.last_report(self, id: PinId) -> (Standing, Place)? {
+// If `take_reports` last said that this pin was displaced: from which place, why, and to where.
+pub spec fn PinList.last_report(self, id: PinId) -> (Place, Standing, Place)? {
   told = try @pinned[try @rank_of(id)].reported
-  (told.standing, told.shown_at)
+  (told.asked_for, told.standing, told.shown_at)
 }
 
 // Makes a list of these items, with none of them pinned.
@@ -446,8 +446,9 @@ pub fn PinList.displaced(self) -> List<Pin> {
 }
 
 // Describes the pins that have news since the last call, strongest first. Each has lost its place,
-// has it back, or is still displaced but somewhere else or for another reason. A pin that left and
-// came back between two calls has no news, so call this after each edit to hear of every move.
+// has it back, or is still displaced but from another place, to another or for another reason. A
+// pin that left and came back between two calls has no news, so call this after each edit to hear
+// of every move.
 pub fn PinList.take_reports(edit self) -> List<Pin> {
   spec pins = (old self).pins()
 
@@ -515,13 +516,15 @@ fn displacement(pin: Pin, size: Size) -> Displacement? {
   claim never panics
   claim (result is none) == (pin.standing is :in_place)
   claim if result is some(moved) {
-    moved.standing == pin.standing
+    moved.asked_for == pin.place
+      and moved.standing == pin.standing
       and places.position_for(moved.shown_at, size) == pin.position
       and (moved.shown_at is :front(_)) == (pin.place is :front(_))
   }
 
   if pin.standing is :in_place { return none }
   Displacement {
+    asked_for: pin.place,
     standing: pin.standing,
     shown_at: places.from_same_end(pin.place, pin.position, size),
   }

@@ -194,20 +194,26 @@ pub fn no_place_is_denied_in_silence(edit list: PinList<Text>, change: Change, i
 
   _ = list.take_reports()
   known = list.find_pin(id)
+  spec before = situation(list, id)
+  prove list.last_report(id) == before
   _ = apply(edit list, change) catch _ {}
 
   pin = list.find_pin(id) else return true
+  prove list.last_report(id) == before
+  spec after = situation(list, id)
   if pin.standing is :in_place or list.take_reports().has(pin) { return true }
+  prove after == before
   known is some(was) and was.standing is not :in_place and was.place == pin.place
 }
 
-// Why a pin is displaced, and how far it is from its own end. It's none for any other id.
-spec fn situation(list: PinList<Text>, id: PinId) -> (Standing, Place)? {
+// What a displaced pin asked for, why it can't have that, and how far it is from its own end. It's
+// none for any other id.
+spec fn situation(list: PinList<Text>, id: PinId) -> (Place, Standing, Place)? {
   pin = try list.find_pin(id)
   if pin.standing is :in_place { return none }
   match pin.place {
-    :front(_) => (pin.standing, :front(pin.position))
-    :back(_) => (pin.standing, :back(list.size() - 1 - pin.position))
+    :front(_) => (pin.place, pin.standing, :front(pin.position))
+    :back(_) => (pin.place, pin.standing, :back(list.size() - 1 - pin.position))
   }
 }
 

@@ -179,16 +179,15 @@ fn expect_same_page(list: PinList<Int>, model: Model) {
     == standings.filter(pair => pair.1 != :in_place)
 }
 
-// For each displaced pin, the reason and where it's shown, counted from its own end.
-fn Model.displacements(self) -> Map<PinId, (Standing, Place)> {
+// For each displaced pin, what it asked for, the reason and how far it is from its own end.
+fn Model.displacements(self) -> Map<PinId, (Place, Standing, Int)> {
   page = @page()
-  var found = Map<PinId, (Standing, Place)>()
+  var found = Map<PinId, (Place, Standing, Int)>()
   for pin in @pins {
     standing = @standing(pin, page)
     position = page.find(pin.item) else panic("the model has lost an item")
     offset = @counted(pin, position)
-    shown_at: Place = if pin.request.is_from_back { :back(offset) } else { :front(offset) }
-    if standing != :in_place { found[pin.id] = (standing, shown_at) }
+    if standing != :in_place { found[pin.id] = (pin.request.place(), standing, offset) }
   }
 
   found
