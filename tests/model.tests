@@ -210,6 +210,7 @@ fn expect_agreement(batches: [List<Step>]) {
 }
 
 test "any edits give the model's page and reports" (batches: List<List<Step>>) {
+  set_time_limit(120s)
   expect_agreement(batches)
 }
 
