@@ -80,6 +80,8 @@ pub type PinList<T: Owned> {
         and if (old self).has_retired(id) { @has_retired(id) }
     }
   }
+  // Only a new pin uses up an id.
+  claim every pub method except [get, at, add_pinned, pin_free] { @next_number == old @next_number }
   // No edit uses up a pin's news, or makes any up, and a new pin hasn't been reported.
   claim every pub method except [get, at, take_reports] {
     every id: PinId {
@@ -105,6 +107,7 @@ pub spec fn PinList.last_report(self, id: PinId) -> (Place, Standing, Place)? {
 pub fn PinList.new(take items: List<T> = []) -> PinList<T> {
   claim never panics
   claim identical(result.free_items, old items) and result.pinned.size == 0
+  claim result.next_number == 0
 
   layout = Layout.new([], items.size)
   PinList { free_items: items, pinned: [], layout, next_number: 0 }
@@ -333,6 +336,8 @@ pub fn PinList.add_pinned(
   priority: Int = 0,
 ) -> ignorable PinId {
   claim never panics except [out_of_ids]
+  claim before out_of_ids() { old @next_number == Int.max_value() }
+  claim @next_number == old @next_number + 1
   claim not (old self).has_given(result) and @has_given(result)
   claim not (old self).has(:pinned(result)) and identical(@get(:pinned(result)), some(old item))
   claim identical(@free_items, old @free_items)
@@ -354,9 +359,11 @@ pub fn PinList.add_pinned(
 pub fn PinList.pin_free(edit self, index: Int, place: Place, priority: Int = 0) -> ignorable PinId
     fails Problem {
   claim never panics except [out_of_ids]
+  claim before out_of_ids() { old @next_number == Int.max_value() }
   claim succeeds == (old self).has(:free(index))
   claim if fails { fails :no_such_index(index) }
   claim if fails { identical(self, old self) }
+  claim if succeeds { @next_number == old @next_number + 1 }
   claim if succeeds { not (old self).has_given(result) and @has_given(result) }
 
   // The other free items keep their order.
