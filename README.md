@@ -105,11 +105,12 @@ are in [pinlist.stet](pinlist.stet).
   and `get` only read the list, and allocate nothing. The compiler checks that.
 - No call panics, whatever index, position, place, priority or id it's given. The one exception is
   adding a pin to a list that has already given out 2^63 - 1 ids.
+- No edit or lookup loops forever.
 
 ### Where the proofs stop
 
 - They're checked for the item types and closures that this project uses, such as Text. A closure of
-  your own can still panic, and a program can still run out of memory.
+  your own can still panic or hang, and a program can still run out of memory.
 - A copy of a list is another list, so the two may give the same id to different new pins.
 - `stet add` mentions two calls of `panic`. One is for running out of ids. The other is a check at run
   time that the layout matches the items, which is proved never to fail.

@@ -219,6 +219,8 @@ spec fn situation(list: PinList<Text>, id: PinId) -> (Place, Standing, Place)? {
 
 // Returns the new pin's id, if the change made one.
 fn apply(edit list: PinList<Text>, change: Change) -> PinId? {
+  claim terminates
+
   match change {
     :push(item) => list.push_free(item)
     :insert(index, item) => list.insert_free(index, item)
@@ -265,4 +267,15 @@ pub fn each_visits_what_is_displayed(list: PinList<Text>) -> Bool {
   })
 
   is_right and count == list.size()
+}
+
+// No call that reads the list can hang. `apply` claims that of the edits.
+pub fn every_read_ends(list: PinList<Text>, position: Int, slot: Slot, id: PinId) {
+  claim terminates
+
+  _ = (list.size(), list.has(slot), list.at(position), list.get(slot))
+  _ = (list.slot_at(position), list.position_of(slot), list.free_before(position))
+  _ = (list.pins(), list.find_pin(id), list.displaced())
+  _ = list.list()
+  list.each((_, _, _) => {})
 }
