@@ -279,10 +279,41 @@ test "a pin that leaves and returns between two calls has no news" {
 data Found { position: Int }
 
 test "each stops at its closure's first failure" {
-  expect page("abc")
-    .each((position, slot, _) => if slot is :pinned(_) { fail Found { position } }) fails Found {
-      position: 2,
-    }
+  // Positions 2 and 4 are pinned, and the others are free.
+  first = each(0..5)
+  var failed_at: Int? = none, visits = 0
+  list = page("abc")
+  list.each((position, _, _) => {
+    visits += 1
+    if position >= first { fail Found { position } }
+  }) catch found {
+    failed_at = found.position
+  }
+
+  expect failed_at == first and visits == first + 1
+}
+
+test "retain_free asks about each free item once and in order, so it can drop repeats" {
+  var list = page("abacb"), asked = ""
+  list.retain_free(item => {
+    is_new = not asked.contains(item)
+    asked.add(item)
+    is_new
+  })
+
+  expect asked == "abacb" and shown(list) == "abTcZ"
+}
+
+test "a comparison that isn't an order loses no item, and moves no pin" (answers: [Bool; 7]) {
+  alphabet = "abcdefghijklmnopqrstuvwxyz"
+  var list = page(alphabet), calls = 0
+  list.sort_free_with((_, _) => {
+    calls += 1
+    answers[calls % 7]
+  })
+
+  expect list.free_items.sorted().join("") == alphabet
+  expect list.at(2) == "T" and list.at(27) == "Z"
 }
 
 unique type Ticket { number: Int }
