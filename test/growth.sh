@@ -43,3 +43,14 @@ check 256 '_ = list.get(:free(index))'
 check 16 '_ = list.position_of(:pinned(id))'
 check 16 '_ = list.get(:pinned(id))'
 check 16 'list.repin(id, :back(round % 4), round)'
+check 16 '_ = (list.has(:pinned(id)), list.find_pin(id), list.displaced())'
+check 16 '_ = list.take_reports()'
+check 16 '_ = list.remove(:pinned(list.add_pinned(0, :front(position))))'
+
+# So do edits at the end of the free items, where a plain List has nothing to shift.
+last='list.free_items.size - 1'
+check 16 "_ = list.remove(:free($last)); list.push_free(0)"
+check 16 "_ = list.remove(:free($last)); list.insert_free(list.free_items.size, 0)"
+check 16 "list.move_free($last, $last - 1)"
+check 16 "list.unpin(list.pin_free($last, :back(0)))"
+check 16 'list.replace_free(list.replace_free([]))'
