@@ -8,6 +8,13 @@
 - **Which of two pins with the same priority is stronger?** We say the one that asked first.
 - **Which of two open places is nearest, when they're equally near?** We say the one farther from
   the end that the pin counts from, so that the loser for third place is fourth, and not second.
+- **Should a list refuse an id from another list?** We say no, so `b.remove(:pinned(id_from_a))` can
+  remove one of b's own pins. So can an id that was given before an undo to a saved copy. Telling
+  them apart would take random ids, which each user would have to grant, or ids that the caller picks.
+- **Will a list have more than a few thousand pins?** We assume not, so each edit lays them all out
+  again, at the cost that README.md gives. More would call for a way to add many pins at once.
+- **May a sort's or `retain_free`'s closure fail?** We say no, so the compiler makes it handle its own
+  failures. A plain List passes them on, and stays as it was.
 
 ## Rules that must always hold
 1. Every item appears exactly once, and no place is empty.

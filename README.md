@@ -47,7 +47,8 @@ None of this depends on where a pin was before, so it returns as soon as its pla
 
 A **position** counts all the items as they're displayed, and an **index** counts only the free
 ones. Both start at 0. A **slot** names an item, as `:free(index)` or `:pinned(id)`. A pin's id lasts
-until it's removed or unpinned, and only means something to the list that gave it.
+until it's removed or unpinned. Use it only with the list that gave it, since another list may take
+it for one of its own pins.
 
 | To | Call |
 |-|-|
@@ -75,8 +76,9 @@ however long the list is. Finding a pin by its id takes O(p).
 
 An edit costs what it would on a plain List. If it changes the size or a pin, the pins are then laid
 out again, without looking at the free items. In a list of a million items, that took about 0.3 µs
-for 10 pins, 0.1 ms for 1,000 and 5 ms for 10,000, and at worst it's O(p²). So load many items with
-`new` or `replace_free`, and not one at a time.
+for 10 pins, up to 0.25 ms for 1,000 and 1 to 16 ms for 10,000. At worst it's O(p²), as it is for pins
+that run backward from the end. So load many items with `new` or `replace_free`, and not one at a
+time. Pins can only be added singly, which took under 0.1 s for 1,000, and 3 to 50 s for 10,000.
 
 ## What's proved
 
@@ -111,17 +113,22 @@ are in [pinlist.stet](pinlist.stet).
 
 - They're checked for the item types and closures that this project uses, such as Text. A closure of
   your own can still panic or hang, and a program can still run out of memory.
-- A copy of a list is another list, so the two may give the same id to different new pins.
+- A copy of a list is another list, so the two may give the same id to different new pins. If you
+  undo by going back to a copy, forget the ids that were given since you made it.
+- A place holds a Size, from 0 to 2^56. Making `:front(n)` from a negative n panics in your own code,
+  so check a number from outside with `Size.of(n)`.
 - `stet add` mentions two calls of `panic`. One is for running out of ids. The other is a check at run
   time that the layout matches the items, which is proved never to fail.
 
 ### What's only tested
 
-The order of the reports, the default priority and the wording of a `Problem` are only tested.
+The order of the reports, the default priority and the wording of a `Problem` are only tested. So are
+the rules that `each` stops at its first failure, and that `retain_free` asks about each item once.
 
-So is the cost. [test/growth.sh](test/growth.sh) checks that the work of a translation grows with the
-logarithm of the pins, and that neither it nor a layout grows with the list's length. The times under
-Cost were measured by hand, and nothing checks the rest of an edit's cost.
+The cost is only tested too. [test/growth.sh](test/growth.sh) checks that the work of a translation
+grows with the logarithm of the pins. It also checks that the list's length doesn't matter to a
+translation, a layout, a report or an edit at the end. The times under Cost were measured by hand, and
+nothing checks the cost of a sort, `retain_free`, `list`, `each` or an edit in the middle.
 
 The tests also run generated edits beside a plain model that fills in the whole page each time, and
 [test/import.sh](test/import.sh) releases a separate program that makes every call.
