@@ -158,11 +158,13 @@ fn take_step(edit list: PinList<Int>, edit model: Model, step: Step) {
 fn expect_same_page(list: PinList<Int>, model: Model) {
   page = model.page()
   expect list.list() == page and list.free_items == model.free
+  var free_count = 0
   for position, item in page {
     slot = model.slot(item)
     expect list.slot_at(position) == slot and list.position_of(slot) == position
     expect list.at(position) == item and list.get(slot) == item
-    expect list.free_before(position) == page[..position].count(other => model.free.has(other))
+    expect list.free_before(position) == free_count
+    if slot is :free(_) { free_count += 1 }
   }
 
   var visited = List<Int>()
