@@ -1,20 +1,8 @@
 # Notes
 
 ## Open questions
-- **May a displaced pin push a weaker pin out of that pin's own place?** Say a strong pin asks to be
-  tenth in a list of five, and a weak one asks to be last. We say no: a pin has a claim only on the
-  place that it asked for, and the last place isn't open. So the weak pin stays last, and the strong
-  one is shown fourth.
-- **Which of two pins with the same priority is stronger?** We say the one that asked first.
-- **Which of two open places is nearest, when they're equally near?** We say the one farther from
-  the end that the pin counts from, so that the loser for third place is fourth, and not second.
-- **Should a list refuse an id from another list?** We say no, so `b.remove(:pinned(id_from_a))` can
-  remove one of b's own pins. So can an id that was given before an undo to a saved copy. Telling
-  them apart would take random ids, which each user would have to grant, or ids that the caller picks.
-- **Will a list have more than a few thousand pins?** We assume not, so each edit lays them all out
-  again, at the cost that README.md gives. More would call for a way to add many pins at once.
-- **May a sort's or `retain_free`'s closure fail?** We say no, so the compiler makes it handle its own
-  failures. A plain List passes them on, and stays as it was.
+- **What priority does a pinned item have, once it's pinned again by its key with none given?** We say
+  the one that it had, as with its mark, so that moving a pin doesn't weaken it. A new pin's is 0.
 
 ## Rules that must always hold
 1. Every item appears exactly once, and no place is empty.
@@ -27,8 +15,15 @@
 7. Translating never lays out the pins again, or looks through the free items.
 8. A list never gives a pin's id to another pin.
 9. No call panics, unless the caller's closure does, or the list has used up its 2^63 - 1 ids.
+10. No two items of a keyed list ever share a key, and a key always finds its own item.
+11. After a refresh, every story in the feed is shown exactly once, and nothing else is, except kept
+    pins.
+12. Repeating a refresh at once changes nothing, and brings no new report.
 
 ## Other rules
+- A displaced pin never takes another pin's own place, even a weaker one's.
+- Of two pins with the same priority, the first to ask is the stronger.
+- Of two open places that are equally near, a pin takes the one away from its own end.
 - A pin whose place or priority is changed keeps its id, but counts as the last to have asked.
   Repinning it with the same place and priority changes nothing.
 - An unpinned item stays between the same free items. Its position may still change, if a displaced
@@ -37,3 +32,33 @@
 - A displaced pin's moves are measured from the end that it counts from, so one that stays second to
   last isn't reported again as the list grows. It is if its place or the reason changes.
 - A displaced pin whose priority is changed isn't reported again, if that makes no difference to it.
+
+### Limits
+- An id is only for the list that gave it. Another list, or a copy that was saved before the id was
+  given, may take it for one of its own pins.
+- A few thousand pins are enough, so an edit may lay them all out again.
+- Sorting and filtering can't fail, so their closures have to handle their own failures.
+
+### Keys
+- A keyed list does all that a plain one does, by the same rules.
+- An item keeps its key while it's in the list, even if its contents are changed in place.
+- Making a list, adding an item or replacing the free items fails if two items would share a key. It
+  names the first given key that clashes with an earlier one or one that stays, and changes nothing.
+- An insertion that has both a bad index and a key that's taken fails for its index.
+- Pinning an item that's already pinned repins it.
+- For an unknown key, a lookup or removal finds nothing. Pinning, unpinning or marking it fails, names
+  it and changes nothing. So does unpinning or marking a free item, as a distinct failure.
+- Neither asking whether a key is present nor adding a free item at the end walks the free items.
+
+### Refresh
+- A refresh never fails. Where the feed repeats a key, the first counts and the rest are skipped.
+- The free items become the feed's, in its order, less those that are pinned. A pinned item that's in
+  the feed takes the feed's contents.
+- If its key isn't in the feed, a kept pin stays, and a feed-bound one is removed with its item.
+  Should that key return, it's a free item.
+- A new pin is kept unless the caller says otherwise, even if its item once had a feed-bound pin.
+- Changing a mark isn't asking for the place again, and a repin leaves it alone unless one is given.
+- A pin that stays keeps its id, place, priority, rank and any news that hasn't been taken. Reports
+  treat a refresh as one edit.
+- It returns the keys added and skipped, in feed order, and those removed, as they were displayed.
+- It lays out the pins once, and otherwise takes time in proportion to the list and the feed.
