@@ -7,20 +7,26 @@ pub module
 
 must only panic explicitly
 
-import ./pinlist { PinList, Problem, Slot }
+import ./pinlist { Pin, PinId, PinList, Place, Problem, Slot }
 
 // An item with its key.
 pub data Entry<K: Owned, T: Owned> { key: K, item: T }
 
 pub fn Entry.new(take key: K, take item: T) -> Entry<K, T> { Entry { key, item } }
 
+// What a refresh does with a pin whose key isn't in the feed. A kept one stays, and a feed-bound
+// one is removed with its item.
+pub type Mark = kept | feed_bound
+
 // A call that fails with one of these has changed nothing.
-pub type KeyProblem<K: Owned> = duplicate_key(K)
+pub type KeyProblem<K: Owned> = duplicate_key(K) | no_such_key(K) | not_pinned(K)
 
 KeyProblem<K: Owned + Shown> is Shown {
   fn text(self) -> Text {
     match self {
       :duplicate_key(key) => "two items would have the key {key}"
+      :no_such_key(key) => "no item has the key {key}"
+      :not_pinned(key) => "the item with the key {key} isn't pinned"
     }
   }
 }
@@ -28,17 +34,20 @@ KeyProblem<K: Owned + Shown> is Shown {
 pub type KeyedList<K: Key + Copy + Owned, T: Owned> {
   entries: PinList<Entry<K, T>>,
   free_keys: Set<K>,
+  // The key of each pinned item, with its pin's mark.
+  marks: Map<K, Mark>,
 }
 
 // Makes a list of these items, with none of them pinned. It fails at the first repeat of a key.
 pub fn KeyedList.new(take entries: List<Entry<K, T>> = []) -> KeyedList<K, T> fails KeyProblem<K> {
-  free_keys = distinct_keys(entries)
-  KeyedList { entries: PinList.new(entries), free_keys }
+  marks = Map<K, Mark>()
+  free_keys = distinct_keys(entries, marks)
+  KeyedList { entries: PinList.new(entries), free_keys, marks }
 }
 
 // Makes a list with no items. Unlike `new`, it has no failure to handle.
 pub fn KeyedList.empty() -> KeyedList<K, T> {
-  KeyedList { entries: PinList.new(), free_keys: Set() }
+  KeyedList { entries: PinList.new(), free_keys: Set(), marks: Map() }
 }
 
 pub fn KeyedList.size(self) -> Size { @entries.size() }
@@ -76,10 +85,14 @@ pub fn KeyedList.key_of(self, slot: Slot) -> K? { copy (try @entries.get(slot)).
 pub fn KeyedList.key_at(self, position: Int) -> K? { copy (try @entries.at(position)).key }
 
 // Says whether any item has this key, without looking through the items.
-pub fn KeyedList.has_key(self, key: K) -> Bool { @free_keys.has(key) }
+pub fn KeyedList.has_key(self, key: K) -> Bool { @free_keys.has(key) or @marks.has(key) }
 
 // Says which item has this key.
 pub fn KeyedList.slot_of(self, key: K) -> Slot? {
+  if @marks.has(key) {
+    return :pinned((try @entries.pinned.first_where(pin => pin.item.key == key)).id)
+  }
+
   if not @free_keys.has(key) { return none }
   :free(try @entries.free_items.find_where(entry => entry.key == key))
 }
@@ -125,30 +138,131 @@ pub fn KeyedList.retain_free(edit self, keep: fn(Entry<K, T>) -> Bool) {
   for entry in @entries.free_items { @free_keys.add(entry.key) }
 }
 
-// Replaces all the free items at once, and returns the old ones. It fails at the first repeat of a
-// key.
+// Replaces all the free items at once, and returns the old ones. It fails at the first key that's
+// repeated, or that a pinned item has.
 pub fn KeyedList.replace_free(
   edit self,
   take entries: List<Entry<K, T>>,
 ) -> ignorable List<Entry<K, T>> fails KeyProblem<K> {
-  @free_keys = distinct_keys(entries)
+  @free_keys = distinct_keys(entries, @marks)
   @entries.replace_free(entries)
 }
 
 pub fn KeyedList.remove(edit self, slot: Slot) -> Entry<K, T>? {
   entry = try @entries.remove(slot)
-  @free_keys.swap_remove(entry.key)
+  match slot {
+    :free(_) => _ = @free_keys.swap_remove(entry.key)
+    :pinned(_) => _ = @marks.swap_remove(entry.key)
+  }
+
   entry
 }
 
 // Like `remove`, for the item with this key.
 pub fn KeyedList.remove_key(edit self, key: K) -> Entry<K, T>? { @remove(try @slot_of(key)) }
 
-fn distinct_keys<K: Key + Copy + Owned, T: Owned>(entries: [Entry<K, T>]) -> Set<K>
-    fails KeyProblem<K> {
+pub fn KeyedList.add_pinned(
+  edit self,
+  take key: K,
+  take item: T,
+  place: Place,
+  priority: Int = 0,
+  mark: Mark = :kept,
+) -> ignorable PinId fails KeyProblem<K> {
+  if @has_key(key) { fail :duplicate_key(key) }
+  @marks[key] = mark
+  @entries.add_pinned(Entry { key, item }, place, priority)
+}
+
+pub fn KeyedList.pin_free(
+  edit self,
+  index: Int,
+  place: Place,
+  priority: Int = 0,
+  mark: Mark = :kept,
+) -> ignorable PinId fails Problem {
+  key = @key_of(:free(index)) else fail :no_such_index(index)
+  id = @entries.pin_free(index, place, priority)
+  @free_keys.swap_remove(key)
+  @marks[key] = mark
+  id
+}
+
+// The pin keeps its mark, unless one is given.
+pub fn KeyedList.repin(edit self, id: PinId, place: Place, priority: Int, mark: Mark? = none)
+    fails Problem {
+  key = @key_of(:pinned(id)) else fail :no_such_pin(id)
+  @entries.repin(id, place, priority)
+  if mark is some(given) { @marks[key] = given }
+}
+
+pub fn KeyedList.unpin(edit self, id: PinId) -> ignorable Int fails Problem {
+  key = @key_of(:pinned(id)) else fail :no_such_pin(id)
+  index = @entries.unpin(id)
+  @marks.swap_remove(key)
+  @free_keys.put(key)
+  index
+}
+
+// Pins the item with this key, or repins it if it's pinned already. A repin keeps the priority and
+// the mark, unless they're given. A new pin's defaults are 0 and `:kept`.
+pub fn KeyedList.pin_key(
+  edit self,
+  key: K,
+  place: Place,
+  priority: Int? = none,
+  mark: Mark? = none,
+) -> ignorable PinId fails KeyProblem<K> {
+  slot = @slot_of(key) else fail :no_such_key(key)
+  match slot {
+    :free(index) => @pin_free(index, place, priority else 0, mark else :kept) catch _ {
+      stale_slot()
+    }
+    :pinned(id) => {
+      pin = @find_pin(id) else stale_slot()
+      @repin(id, place, priority else pin.priority, mark) catch _ { stale_slot() }
+      id
+    }
+  }
+}
+
+// Like `unpin`, for the item with this key.
+pub fn KeyedList.unpin_key(edit self, key: K) -> ignorable Int fails KeyProblem<K> {
+  if not @has_key(key) { fail :no_such_key(key) }
+  some(:pinned(id)) = @slot_of(key) else fail :not_pinned(key)
+  @unpin(id) catch _ { stale_slot() }
+}
+
+// Returns the mark of the pin that holds the item with this key. It's none for a free item too.
+pub fn KeyedList.mark_of(self, key: K) -> Mark? { @marks.get(key) }
+
+// Changes a pin's mark. That doesn't count as asking for its place again.
+pub fn KeyedList.set_mark(edit self, key: K, mark: Mark) fails KeyProblem<K> {
+  if not @has_key(key) { fail :no_such_key(key) }
+  if not @marks.has(key) { fail :not_pinned(key) }
+  @marks[key] = mark
+}
+
+pub fn KeyedList.find_pin(self, id: PinId) -> Pin? { @entries.find_pin(id) }
+
+pub fn KeyedList.pins(self) -> List<Pin> { @entries.pins() }
+
+pub fn KeyedList.displaced(self) -> List<Pin> { @entries.displaced() }
+
+pub fn KeyedList.take_reports(edit self) -> List<Pin> { @entries.take_reports() }
+
+fn stale_slot() -> never {
+  panic("the list doesn't have an item that was just found in it")
+}
+
+// Returns the keys of these entries. It fails at the first that's repeated, or that a pin has.
+fn distinct_keys<K: Key + Copy + Owned, T: Owned>(
+  entries: [Entry<K, T>],
+  marks: Map<K, Mark>,
+) -> Set<K> fails KeyProblem<K> {
   var keys = Set<K>()
   for entry in entries {
-    if not keys.add(entry.key) { fail :duplicate_key(entry.key) }
+    if marks.has(entry.key) or not keys.add(entry.key) { fail :duplicate_key(entry.key) }
   }
 
   keys

@@ -74,3 +74,94 @@ test "a key can be used again, however its item went" {
   page.push_free("a", 2)
   expect shown(page) == "b a:2"
 }
+
+test "free and pinned items can't share a key" {
+  var page = page_of("a b c")
+  page.pin_key("b", :back(0))
+  expect page.push_free("b", 0) fails :duplicate_key("b")
+  expect page.add_pinned("a", 0, :front(0)) fails :duplicate_key("a")
+  expect page.replace_free(stories("c b c")) fails :duplicate_key("b")
+  expect shown(page) == "a c b"
+  page.replace_free(stories("c a"))
+  expect shown(page) == "c a b"
+  expect page.remove_key("b") == Entry("b", 0)
+  page.push_free("b", 0)
+  expect page.slot_of("b") == :free(2)
+}
+
+test "a key follows its item through a sort, a repin and an unpin" {
+  var page = page_of("a:1 b:2 c:3")
+  id = page.pin_key("c", :front(0))
+  expect page.position_of_key("b") == 2 and page.slot_of("b") == :free(1)
+  page.sort_free_by(entry => -entry.item)
+  expect page.position_of_key("b") == 1 and page.slot_of("b") == :free(0)
+  if edit page.at(1) is some(item) { item = 9 }
+  expect page.find("b") == 9
+
+  expect page.pin_key("c", :back(0)) == id
+  expect shown(page) == "b:9 a:1 c:3"
+  expect page.unpin_key("c") == 2
+  expect shown(page) == "b:9 a:1 c:3" and written(page.free_items()) == "b:9 a:1 c:3"
+  expect page.unpin_key("c") fails :not_pinned("c")
+}
+
+test "an unknown key can't be pinned, unpinned or marked, and a free item can't be marked" {
+  var page = page_of("a")
+  expect page.pin_key("z", :front(0)) fails :no_such_key("z")
+  expect page.unpin_key("z") fails :no_such_key("z")
+  expect page.set_mark("z", :kept) fails :no_such_key("z")
+  expect page.set_mark("a", :kept) fails :not_pinned("a")
+  expect shown(page) == "a" and page.mark_of(each("a", "z")) is none
+}
+
+test "a problem names its key" {
+  expect "{KeyProblem<Int>.duplicate_key(7)}" == "two items would have the key 7"
+  expect "{KeyProblem<Text>.no_such_key("z")}" == "no item has the key z"
+  expect "{KeyProblem<Text>.not_pinned("a")}" == "the item with the key a isn't pinned"
+}
+
+test "a new pin is kept and has the priority 0, whatever its item had before" {
+  var page = page_of("a b")
+  page.unpin(page.pin_key("a", :front(0), 5, :feed_bound))
+  page.pin_key("a", :front(0))
+  page.pin_free(0, :front(1))
+  page.add_pinned("c", 0, :front(2))
+  expect page.mark_of(each("a", "b", "c")) == :kept
+  expect page.pins().map(pin => pin.priority) == [0, 0, 0]
+}
+
+test "a repin keeps the mark and the priority, unless they're given" {
+  var page = page_of("a b")
+  id = page.pin_key("a", :front(0), 5, :feed_bound)
+  page.repin(id, :front(1), 6)
+  page.pin_key("a", :back(1))
+  expect page.mark_of("a") == :feed_bound and page.find_pin(id)?.priority == 6
+  page.pin_key("a", :back(1), 0, :kept)
+  expect page.mark_of("a") == :kept and page.find_pin(id)?.priority == 0
+}
+
+test "changing a mark isn't asking for the place again" {
+  var page = page_of("a b")
+  id = page.pin_key("a", :front(0))
+  page.pin_key("b", :front(0))
+  match each(0..3) {
+    0 => page.set_mark("a", :feed_bound)
+    1 => page.repin(id, :front(0), 0, :feed_bound)
+    else => _ = page.pin_key("a", :front(0), mark: :feed_bound)
+  }
+
+  expect shown(page) == "a b" and page.mark_of("a") == :feed_bound
+}
+
+// Takes the reports, and gives each one's key, position and standing.
+fn news(edit page: Page) -> List<(Text?, Int, pinlist.Standing)> {
+  page.take_reports().map(pin => (page.key_of(:pinned(pin.id)), pin.position, pin.standing))
+}
+
+test "a report leads to its item's key, and to its rival's" {
+  var page = page_of("a b")
+  rival = page.pin_key("b", :front(0))
+  page.pin_key("a", :front(0))
+  expect news(edit page) == [("a", 1, :outranked(rival))]
+  expect page.key_of(:pinned(rival)) == "b"
+}

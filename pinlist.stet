@@ -46,7 +46,7 @@ Problem is Shown {
 // again whenever the list grows.
 type Displacement { asked_for: Place, standing: Standing, shown_at: Place }
 
-type Pinned<T: Owned> {
+internal data Pinned<T: Owned> {
   id: PinId,
   item: T,
   place: Place,
@@ -59,7 +59,7 @@ pub type PinList<T: Owned> {
   // The items that aren't pinned, in the order that they're displayed.
   pub readonly free_items: List<T>,
   // Strongest first, so that a pin's index here is its rank in the layout.
-  pinned: List<Pinned<T>>,
+  internal readonly pinned: List<Pinned<T>>,
   layout: Layout,
   next_number: Int,
 }
