@@ -18,6 +18,10 @@ pub fn Entry.new(take key: K, take item: T) -> Entry<K, T> { Entry { key, item }
 // one is removed with its item.
 pub type Mark = kept | feed_bound
 
+// The keys that a refresh added, removed and skipped. Those removed are as they were displayed, and
+// the others are in the feed's order. A key is skipped once for each time that it's repeated.
+pub data Refreshed<K: Owned> { added: List<K>, removed: List<K>, skipped: List<K> }
+
 // A call that fails with one of these has changed nothing.
 pub type KeyProblem<K: Owned> = duplicate_key(K) | no_such_key(K) | not_pinned(K)
 
@@ -250,6 +254,68 @@ pub fn KeyedList.pins(self) -> List<Pin> { @entries.pins() }
 pub fn KeyedList.displaced(self) -> List<Pin> { @entries.displaced() }
 
 pub fn KeyedList.take_reports(edit self) -> List<Pin> { @entries.take_reports() }
+
+// Refills the list from a feed, as one edit. Where the feed repeats a key, the first counts. A
+// pinned item takes the feed's contents, and the feed's other items become the free ones. A pin
+// whose key isn't in the feed stays if it's kept, and is removed with its item if it's feed-bound.
+pub fn KeyedList.refresh(edit self, take feed: List<Entry<K, T>>) -> ignorable Refreshed<K> {
+  SplitFeed { free, free_keys, corrections, added, skipped } = take @split(feed)
+  marks = @marks.filter((key, mark) => mark is :kept or corrections.has(key))
+  removed = @keys_outside(free_keys, marks)
+
+  correct_pinned(edit @entries, corrections)
+  @entries.refill(free, entry => marks.has(entry.key))
+  @free_keys = free_keys
+  @marks = marks
+  Refreshed { added, removed, skipped }
+}
+
+// The first item with each of a feed's keys is in `corrections` if that key is pinned, and
+// otherwise in `free`.
+type SplitFeed<K: Key + Copy + Owned, T: Owned> {
+  free: List<Entry<K, T>> = [],
+  free_keys: Set<K> = Set(),
+  corrections: Map<K, T> = Map(),
+  added: List<K> = [],
+  skipped: List<K> = [],
+}
+
+fn KeyedList.split(self, take feed: List<Entry<K, T>>) -> SplitFeed<K, T> {
+  var split = SplitFeed<K, T> {}
+  for entry in take feed {
+    if split.free_keys.has(entry.key) or split.corrections.has(entry.key) {
+      split.skipped.push(entry.key)
+    } else if @marks.has(entry.key) {
+      _ = split.corrections.put(take entry.key, take entry.item)
+    } else {
+      if not @free_keys.has(entry.key) { split.added.push(entry.key) }
+      split.free_keys.add(entry.key)
+      split.free.push(entry)
+    }
+  }
+
+  split
+}
+
+// Lists the keys that are in neither of these, as they're displayed.
+fn KeyedList.keys_outside(self, free_keys: Set<K>, marks: Map<K, Mark>) -> List<K> {
+  var keys = List<K>()
+  @each((_, _, entry) => {
+    if not free_keys.has(entry.key) and not marks.has(entry.key) { keys.push(entry.key) }
+  })
+
+  keys
+}
+
+fn correct_pinned<K: Key + Copy + Owned, T: Owned>(
+  edit entries: PinList<Entry<K, T>>,
+  take corrections: Map<K, T>,
+) {
+  for rank in 0..entries.pinned.size {
+    edit entry = entries.pinned_item(rank) else stale_slot()
+    if take corrections.swap_remove(entry.key) is some(item) { entry.item = item }
+  }
+}
 
 fn stale_slot() -> never {
   panic("the list doesn't have an item that was just found in it")

@@ -165,3 +165,80 @@ test "a report leads to its item's key, and to its rival's" {
   expect news(edit page) == [("a", 1, :outranked(rival))]
   expect page.key_of(:pinned(rival)) == "b"
 }
+
+// Refreshes the page, and gives the keys that were added, removed and skipped.
+fn refreshed(edit page: Page, feed: Str) -> (Text, Text, Text) {
+  keys = page.refresh(stories(feed))
+  (keys.added.join(" "), keys.removed.join(" "), keys.skipped.join(" "))
+}
+
+test "a pinned story that's in the feed is shown once, with the feed's contents" {
+  var page = page_of("a b c d:1 e")
+  id = page.pin_key("d", :front(0))
+  for added in ["f", ""] {
+    expect refreshed(edit page, "f a b c d:2 e") == (added, "", "")
+    expect shown(page) == "d:2 f a b c e" and page.slot_of("d") == :pinned(id)
+    expect news(edit page) == []
+  }
+}
+
+test "a feed-bound pin goes with its story, which returns free, while a kept one stays" {
+  var page = page_of("a b c")
+  page.add_pinned("x", 0, :back(0))
+  id = page.pin_key("b", :front(0), mark: :feed_bound)
+  expect shown(page) == "b a c x"
+  expect refreshed(edit page, "c d") == ("d", "b a", "")
+  expect shown(page) == "c d x" and page.get(:pinned(id)) is none and page.find_pin(id) is none
+  expect news(edit page) == []
+
+  expect refreshed(edit page, "c b d") == ("b", "", "")
+  expect shown(page) == "c b d x" and page.slot_of("b") == :free(1)
+  expect refreshed(edit page, "") == ("", "c b d", "")
+  expect shown(page) == "x"
+}
+
+test "where the feed repeats a key, the first counts" {
+  var page = page_of("a:0")
+  page.pin_key("a", :back(0))
+  expect refreshed(edit page, "a:1 b:1 a:2 c:1 a:3 b:2") == ("b c", "", "a a b")
+  expect shown(page) == "b:1 c:1 a:1"
+}
+
+test "pins keep their ranks through a refresh, and one returns when its rival is withdrawn" {
+  var page = page_of("a b c d e")
+  page.pin_key("c", :front(1))
+  page.pin_key("a", :front(1))
+  expect shown(page) == "b c a d e"
+  _ = page.take_reports()
+  page.set_mark("c", :feed_bound)
+  page.refresh(stories("a e d c b"))
+  expect shown(page) == "e c a d b" and news(edit page) == []
+  expect refreshed(edit page, "a e d b") == ("", "c", "")
+  expect shown(page) == "e a d b" and news(edit page) == [("a", 1, :in_place)]
+}
+
+test "a second refresh doesn't lose the news of the first" {
+  var page = page_of("a b c d e")
+  page.pin_key("a", :front(4))
+  for _ in 0..2 { page.refresh(stories("a b")) }
+  expect shown(page) == "b a" and news(edit page) == [("a", 1, :too_short)]
+  page.refresh(stories("a b c d e f"))
+  expect shown(page) == "b c d e a f" and news(edit page) == [("a", 4, :in_place)]
+}
+
+test "removed keys are listed as they were displayed, and not by their pins' strength" {
+  var page = page_of("a b c d")
+  page.pin_key("a", :back(0), 9, :feed_bound)
+  page.pin_key("d", :front(1), 0, :feed_bound)
+  expect refreshed(edit page, "") == ("", "b d c a", "")
+  expect page.size() == 0
+}
+
+unique type Ticket { number: Int }
+
+test "keyed items needn't be copyable" {
+  var list = KeyedList<(Int, Bool), Ticket>.empty()
+  list.add_pinned((1, true), Ticket { number: 1 }, :back(0))
+  list.refresh([Entry((1, true), Ticket { number: 2 }), Entry((1, false), Ticket { number: 3 })])
+  expect list.at(0)?.number == 3 and list.find((1, true))?.number == 2
+}

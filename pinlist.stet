@@ -72,18 +72,20 @@ pub type PinList<T: Owned> {
       @pinned[stronger].priority >= pin.priority and @pinned[stronger].id != pin.id
     }
   }
-  // No edit forgets that an id was given, or brings back one whose pin has gone. `get` and `at`
-  // only lend an item.
-  claim every pub method except [get, at] {
+  // No edit forgets that an id was given, or brings back one whose pin has gone. `get`, `at` and
+  // `pinned_item` only lend an item.
+  claim every pub method except [get, at, pinned_item] {
     every id: PinId {
       (if (old self).has_given(id) { @has_given(id) })
         and if (old self).has_retired(id) { @has_retired(id) }
     }
   }
   // Only a new pin uses up an id.
-  claim every pub method except [get, at, add_pinned, pin_free] { @next_number == old @next_number }
+  claim every pub method except [get, at, pinned_item, add_pinned, pin_free] {
+    @next_number == old @next_number
+  }
   // No edit uses up a pin's news, or makes any up, and a new pin hasn't been reported.
-  claim every pub method except [get, at, take_reports] {
+  claim every pub method except [get, at, pinned_item, take_reports] {
     every id: PinId {
       if @has(:pinned(id)) { @last_report(id) == (old self).last_report(id) }
     }
@@ -188,6 +190,9 @@ pub fn PinList.at(self, position: Int) -> edit T? {
   if edit @pin_at(position) is some(pin) { return pin.item }
   @free_items.get(@layout.seating.open_before(position)) else stale_layout()
 }
+
+// Like `get`, for the item of the pin with this rank, which takes no search.
+internal fn PinList.pinned_item(self, rank: Int) -> edit T? { (try @pinned.get(rank)).item }
 
 // Returns copies of all the items, as they're displayed.
 pub fn PinList.list<T: Owned + Copy>(self) -> List<T> {
@@ -303,6 +308,14 @@ pub fn PinList.replace_free(edit self, take items: List<T>) -> ignorable List<T>
 
   @layout = lay_out(@pinned, items)
   replace(edit @free_items, items)
+}
+
+// Replaces the free items, and removes the pinned ones for which `keep` returns false, with one
+// layout.
+internal fn PinList.refill(edit self, take items: List<T>, keep: fn(T) -> Bool) {
+  @pinned.retain(pin => keep(pin.item))
+  @free_items = items
+  @layout = lay_out(@pinned, @free_items)
 }
 
 // Removes an item, whether it's pinned or free, and returns it. It's none if there's no such item.
