@@ -1,0 +1,45 @@
+#!/bin/sh
+# Refreshes a list of a million items and a thousand pins, in an optimized build.
+set -eu
+
+package=$PWD
+scratch=$(mktemp -d)
+trap 'rm -rf "$scratch"' EXIT
+stet new "$scratch/user" tool empty
+cd "$scratch/user"
+stet add "$package" lists/pinlist
+
+cat > src/main.stet <<'END'
+import lists/pinlist/keyed { Entry, KeyedList }
+
+fn main() {
+  var list = KeyedList.new(List.filled_by(1_000_000, key => Entry(key, 0)))
+  for key in 0..1000 {
+    list.pin_key(key, :front(10 * key), mark: if key % 2 == 0 { :kept } else { :feed_bound })
+  }
+
+  feed = List.filled_by(1_000_000, index => Entry(500 + index, 1))
+  start = Clock.monotonic()
+  keys = list.refresh(feed)
+  time = Clock.monotonic() - start
+  Log.line("the refresh took {time}")
+
+  Console.print("in time: {time < 5s}")
+  Console.print("{list.size()} items, {list.pins().size} pinned, {list.displaced().size} displaced")
+  Console.print("start: {List.filled_by(3, position => list.key_at(position)) == [0, 1000, 1001]}")
+  Console.print("added: {keys.added == List.filled_by(500, index => 1_000_000 + index)}")
+  Console.print("removed: {keys.removed == List.filled_by(250, index => 2 * index + 1)}")
+  Console.print("{keys.skipped.size} skipped")
+}
+END
+
+stet build
+tmp/main > ../printed
+diff - ../printed <<'END'
+in time: true
+1000250 items, 750 pinned, 0 displaced
+start: true
+added: true
+removed: true
+0 skipped
+END
