@@ -41,9 +41,32 @@ pub type KeyedList<K: Key + Copy + Owned, T: Owned> {
   // The key of each pinned item, with its pin's mark.
   marks: Map<K, Mark>,
 }
+  // The index is never out of date, and each of its keys belongs to just one item.
+  claim are_keys_of(@free_keys, @entries.free_items)
+  claim every key: K {
+    @entries.pinned.count(pin => pin.item.key == key) == Int(@marks.has(key))
+  }
+  claim every key: K { not (@free_keys.has(key) and @marks.has(key)) }
+
+// Whether each of these keys belongs to just one entry, and no entry has any other.
+spec fn are_keys_of<K: Key + Copy + Owned, T: Owned>(keys: Set<K>, entries: [Entry<K, T>]) -> Bool {
+  every key: K {
+    entries.count(entry => entry.key == key) == Int(keys.has(key))
+  }
+}
 
 // Makes a list of these items, with none of them pinned. It fails at the first repeat of a key.
 pub fn KeyedList.new(take entries: List<Entry<K, T>> = []) -> KeyedList<K, T> fails KeyProblem<K> {
+  claim never panics
+  claim succeeds == can_be_free(old entries, Map())
+  claim if fails {
+    fails :duplicate_key(named) and is_first_clash(named, old entries, Map())
+  }
+
+  claim if succeeds {
+    identical(result.free_items(), old entries) and result.size() == old entries.size
+  }
+
   marks = Map<K, Mark>()
   free_keys = distinct_keys(entries, marks)
   KeyedList { entries: PinList.new(entries), free_keys, marks }
@@ -93,6 +116,10 @@ pub fn KeyedList.has_key(self, key: K) -> Bool { @free_keys.has(key) or @marks.h
 
 // Says which item has this key.
 pub fn KeyedList.slot_of(self, key: K) -> Slot? {
+  claim never panics
+  claim (result is not none) == @has_key(key)
+  claim every slot: Slot { (result == slot) == (@key_of(slot) == key) }
+
   if @marks.has(key) {
     return :pinned((try @entries.pinned.first_where(pin => pin.item.key == key)).id)
   }
@@ -108,6 +135,12 @@ pub fn KeyedList.position_of_key(self, key: K) -> Int? { @position_of(try @slot_
 pub fn KeyedList.find(self, key: K) -> edit T? { @get(try @slot_of(key)) }
 
 pub fn KeyedList.push_free(edit self, take key: K, take item: T) fails KeyProblem<K> {
+  claim never panics
+  claim fails == (old self).has_key(old key)
+  claim if fails { fails :duplicate_key(named) and named == old key }
+  claim if fails { identical(self, old self) }
+  claim if succeeds { identical(@find(old key), some(old item)) }
+
   if @has_key(key) { fail :duplicate_key(key) }
   @free_keys.add(key)
   @entries.push_free(Entry { key, item })
@@ -115,6 +148,11 @@ pub fn KeyedList.push_free(edit self, take key: K, take item: T) fails KeyProble
 
 pub fn KeyedList.insert_free(edit self, index: Int, take key: K, take item: T)
     fails Problem | KeyProblem<K> {
+  claim never panics
+  claim succeeds == (0 <= index <= (old self).free_items().size and not (old self).has_key(old key))
+  claim if fails { identical(self, old self) }
+  claim if succeeds { identical(@find(old key), some(old item)) }
+
   if not 0 <= index <= @entries.free_items.size { fail Problem.no_such_index(index) }
   if @has_key(key) { fail KeyProblem<K>.duplicate_key(key) }
   @free_keys.add(key)
@@ -137,9 +175,9 @@ pub fn KeyedList.sort_free_with(edit self, before: fn(Entry<K, T>, Entry<K, T>) 
 }
 
 pub fn KeyedList.retain_free(edit self, keep: fn(Entry<K, T>) -> Bool) {
+  proof no_key_is_repeated(@free_keys, @entries.free_items)
   @entries.retain_free(keep)
-  @free_keys.clear()
-  for entry in @entries.free_items { @free_keys.add(entry.key) }
+  @free_keys = keys_of(@entries.free_items)
 }
 
 // Replaces all the free items at once, and returns the old ones. It fails at the first key that's
@@ -148,6 +186,15 @@ pub fn KeyedList.replace_free(
   edit self,
   take entries: List<Entry<K, T>>,
 ) -> ignorable List<Entry<K, T>> fails KeyProblem<K> {
+  claim never panics
+  claim succeeds == can_be_free(old entries, @marks)
+  claim if fails {
+    fails :duplicate_key(named) and is_first_clash(named, old entries, @marks)
+  }
+
+  claim if fails { identical(self, old self) }
+  claim if succeeds { identical(@free_items(), old entries) }
+
   @free_keys = distinct_keys(entries, @marks)
   @entries.replace_free(entries)
 }
@@ -163,7 +210,16 @@ pub fn KeyedList.remove(edit self, slot: Slot) -> Entry<K, T>? {
 }
 
 // Like `remove`, for the item with this key.
-pub fn KeyedList.remove_key(edit self, key: K) -> Entry<K, T>? { @remove(try @slot_of(key)) }
+pub fn KeyedList.remove_key(edit self, key: K) -> Entry<K, T>? {
+  claim never panics
+  claim not @has_key(key)
+  claim match result {
+    none => identical(self, old self)
+    some(entry) => entry.key == key and identical(some(entry.item), (old self).find(key))
+  }
+
+  @remove(try @slot_of(key))
+}
 
 pub fn KeyedList.add_pinned(
   edit self,
@@ -173,6 +229,14 @@ pub fn KeyedList.add_pinned(
   priority: Int = 0,
   mark: Mark = :kept,
 ) -> ignorable PinId fails KeyProblem<K> {
+  claim never panics except [pinlist.out_of_ids]
+  claim fails == (old self).has_key(old key)
+  claim if fails { fails :duplicate_key(named) and named == old key }
+  claim if fails { identical(self, old self) }
+  claim if succeeds {
+    identical(@find(old key), some(old item)) and @mark_of(old key) == mark
+  }
+
   if @has_key(key) { fail :duplicate_key(key) }
   @marks[key] = mark
   @entries.add_pinned(Entry { key, item }, place, priority)
@@ -217,14 +281,23 @@ pub fn KeyedList.pin_key(
   priority: Int? = none,
   mark: Mark? = none,
 ) -> ignorable PinId fails KeyProblem<K> {
+  claim never panics except [pinlist.out_of_ids]
+  claim succeeds == (old self).has_key(key)
+  claim if fails { fails :no_such_key(named) and named == key }
+  claim if fails { identical(self, old self) }
+  claim if succeeds { @key_of(:pinned(result)) == key }
+  claim if succeeds {
+    @mark_of(key) == (mark else (old self).mark_of(key) else Mark.kept)
+  }
+
   slot = @slot_of(key) else fail :no_such_key(key)
   match slot {
     :free(index) => @pin_free(index, place, priority else 0, mark else :kept) catch _ {
-      stale_slot()
+      stale_index()
     }
     :pinned(id) => {
-      pin = @find_pin(id) else stale_slot()
-      @repin(id, place, priority else pin.priority, mark) catch _ { stale_slot() }
+      pin = @find_pin(id) else stale_index()
+      @repin(id, place, priority else pin.priority, mark) catch _ { stale_index() }
       id
     }
   }
@@ -232,9 +305,16 @@ pub fn KeyedList.pin_key(
 
 // Like `unpin`, for the item with this key.
 pub fn KeyedList.unpin_key(edit self, key: K) -> ignorable Int fails KeyProblem<K> {
+  claim never panics
+  claim succeeds == ((old self).slot_of(key) is some(:pinned(_)))
+  claim if fails and @has_key(key) { fails :not_pinned(named) and named == key }
+  claim if not (old self).has_key(key) { fails :no_such_key(named) and named == key }
+  claim if fails { identical(self, old self) }
+  claim if succeeds { @key_of(:free(result)) == key }
+
   if not @has_key(key) { fail :no_such_key(key) }
   some(:pinned(id)) = @slot_of(key) else fail :not_pinned(key)
-  @unpin(id) catch _ { stale_slot() }
+  @unpin(id) catch _ { stale_index() }
 }
 
 // Returns the mark of the pin that holds the item with this key. It's none for a free item too.
@@ -259,11 +339,24 @@ pub fn KeyedList.take_reports(edit self) -> List<Pin> { @entries.take_reports() 
 // pinned item takes the feed's contents, and the feed's other items become the free ones. A pin
 // whose key isn't in the feed stays if it's kept, and is removed with its item if it's feed-bound.
 pub fn KeyedList.refresh(edit self, take feed: List<Entry<K, T>>) -> ignorable Refreshed<K> {
+  claim never panics
+  claim every key: K {
+    @has_key(key) == (carries(old feed, key) or (old self).mark_of(key) == :kept)
+  }
+
   SplitFeed { free, free_keys, corrections, added, skipped } = take @split(feed)
   marks = @marks.filter((key, mark) => mark is :kept or corrections.has(key))
   removed = @keys_outside(free_keys, marks)
 
   correct_pinned(edit @entries, corrections)
+  spec corrected = @entries.pinned
+  prove every key: K {
+    corrected.filter(pin => marks.has(pin.item.key)).count(pin => pin.item.key == key)
+      == Int(marks.has(key))
+  } by {
+    count_after_filter(corrected, pin => marks.has(pin.item.key), pin => pin.item.key == key)
+  }
+
   @entries.refill(free, entry => marks.has(entry.key))
   @free_keys = free_keys
   @marks = marks
@@ -281,8 +374,20 @@ type SplitFeed<K: Key + Copy + Owned, T: Owned> {
 }
 
 fn KeyedList.split(self, take feed: List<Entry<K, T>>) -> SplitFeed<K, T> {
+  claim are_keys_of(result.free_keys, result.free)
+  claim every key: K {
+    result.free_keys.has(key) == (carries(old feed, key) and not @marks.has(key))
+      and result.corrections.has(key) == (carries(old feed, key) and @marks.has(key))
+  }
+
   var split = SplitFeed<K, T> {}
-  for entry in take feed {
+  for at, entry in take feed {
+    invariant are_keys_of(split.free_keys, split.free)
+    invariant every key: K {
+      split.free_keys.has(key) == (carries((old feed)[..at], key) and not @marks.has(key))
+        and split.corrections.has(key) == (carries((old feed)[..at], key) and @marks.has(key))
+    }
+
     if split.free_keys.has(entry.key) or split.corrections.has(entry.key) {
       split.skipped.push(entry.key)
     } else if @marks.has(entry.key) {
@@ -311,14 +416,41 @@ fn correct_pinned<K: Key + Copy + Owned, T: Owned>(
   edit entries: PinList<Entry<K, T>>,
   take corrections: Map<K, T>,
 ) {
+  claim never panics
+  claim entries.pinned.size == old entries.pinned.size
+  claim every rank, pin in old entries.pinned { entries.pinned[rank].item.key == pin.item.key }
+  claim every key: K {
+    entries.pinned.count(pin => pin.item.key == key)
+      == (old entries.pinned).count(pin => pin.item.key == key)
+  }
+
   for rank in 0..entries.pinned.size {
-    edit entry = entries.pinned_item(rank) else stale_slot()
+    invariant entries.pinned.size == old entries.pinned.size
+    invariant every other, pin in old entries.pinned {
+      entries.pinned[other].item.key == pin.item.key
+    }
+
+    edit entry = entries.pinned_item(rank) else stale_index()
     if take corrections.swap_remove(entry.key) is some(item) { entry.item = item }
   }
 }
 
-fn stale_slot() -> never {
-  panic("the list doesn't have an item that was just found in it")
+// The `never panics` claims prove that nothing gets here.
+fn stale_index() -> never { panic("the index of keys doesn't match the list's items") }
+
+fn keys_of<K: Key + Copy + Owned, T: Owned>(entries: [Entry<K, T>]) -> Set<K> {
+  claim every key: K { result.has(key) == carries(entries, key) }
+  claim if entries.all_distinct(entry => entry.key) { are_keys_of(result, entries) }
+
+  var keys = Set<K>()
+  for at, entry in entries {
+    invariant every key: K { keys.has(key) == carries(entries[..at], key) }
+    invariant if entries.all_distinct(other => other.key) { are_keys_of(keys, entries[..at]) }
+
+    keys.add(entry.key)
+  }
+
+  keys
 }
 
 // Returns the keys of these entries. It fails at the first that's repeated, or that a pin has.
@@ -326,10 +458,66 @@ fn distinct_keys<K: Key + Copy + Owned, T: Owned>(
   entries: [Entry<K, T>],
   marks: Map<K, Mark>,
 ) -> Set<K> fails KeyProblem<K> {
+  claim succeeds == can_be_free(entries, marks)
+  claim if fails {
+    fails :duplicate_key(named) and is_first_clash(named, entries, marks)
+  }
+
+  claim if succeeds { are_keys_of(result, entries) }
+  claim if succeeds {
+    every key: K { not (result.has(key) and marks.has(key)) }
+  }
+
   var keys = Set<K>()
-  for entry in entries {
+  for at, entry in entries {
+    invariant are_keys_of(keys, entries[..at])
+    invariant every key: K { not (keys.has(key) and marks.has(key)) }
+    invariant entries[..at].all_distinct(other => other.key)
+    invariant every i in 0..at { keys.has(entries[i].key) }
+
     if marks.has(entry.key) or not keys.add(entry.key) { fail :duplicate_key(entry.key) }
   }
 
   keys
+}
+
+// Whether no two entries have the same key, and none has a pinned item's.
+spec fn can_be_free<K: Key + Owned, T: Owned>(entries: [Entry<K, T>], marks: Map<K, Mark>) -> Bool {
+  entries.all_distinct(entry => entry.key) and every entry in entries { not marks.has(entry.key) }
+}
+
+spec fn is_first_clash<K: Key + Owned, T: Owned>(
+  key: K,
+  entries: [Entry<K, T>],
+  marks: Map<K, Mark>,
+) -> Bool {
+  any at, entry in entries {
+    entry.key == key
+      and can_be_free(entries[..at], marks)
+      and (marks.has(key) or carries(entries[..at], key))
+  }
+}
+
+// Whether any of these entries has this key.
+internal spec fn carries<K: Key + Owned, T: Owned>(entries: [Entry<K, T>], key: K) -> Bool {
+  any entry in entries { entry.key == key }
+}
+
+proof fn count_after_filter<Item: Exact>(
+  items: [Item],
+  keep: fn(Item) -> Bool,
+  counts: fn(Item) -> Bool,
+) {
+  claim items.filter(keep).count(counts) == items.count(item => keep(item) and counts(item))
+}
+
+proof fn no_key_is_repeated<K: Key + Copy + Owned, T: Owned>(keys: Set<K>, entries: [Entry<K, T>]) {
+  require are_keys_of(keys, entries)
+  claim entries.all_distinct(entry => entry.key)
+
+  prove every later, entry in entries {
+    every earlier in 0..later { entries[earlier].key != entry.key }
+  } by {
+    prove entries.count(other => other.key == entry.key) <= 1
+  }
 }

@@ -213,6 +213,7 @@ pub fn PinList.each<T: Owned, E>(self, visit: fn(Int, Slot, T) fails E) fails E 
     if @pin_at(position) is some(pin) {
       visit(position, :pinned(pin.id), pin.item)
     } else {
+      prove @slot_at(position) == :free(index)
       visit(position, :free(index), @free_items.get(index) else stale_layout())
       index += 1
     }
@@ -313,6 +314,9 @@ pub fn PinList.replace_free(edit self, take items: List<T>) -> ignorable List<T>
 // Replaces the free items, and removes the pinned ones for which `keep` returns false, with one
 // layout.
 internal fn PinList.refill(edit self, take items: List<T>, keep: fn(T) -> Bool) {
+  claim identical(@free_items, old items)
+  claim identical(@pinned, (old @pinned).filter(pin => keep(pin.item)))
+
   @pinned.retain(pin => keep(pin.item))
   @free_items = items
   @layout = lay_out(@pinned, @free_items)
@@ -569,7 +573,7 @@ fn PinList.pin_position(self, rank: Int) -> Size { @layout.positions.get(rank) e
 fn stale_layout() -> never { panic("the layout doesn't match the list's items") }
 
 // It takes 2^63 pins to get here. Starting over would give an old pin's id to a new one.
-fn out_of_ids() -> never { panic("the list has used up its pin ids") }
+internal fn out_of_ids() -> never { panic("the list has used up its pin ids") }
 
 fn lay_out<T: Owned>(pinned: [Pinned<T>], free_items: [T]) -> Layout {
   Layout.new(pinned.map(pin => pin.place), free_items.size + pinned.size)
