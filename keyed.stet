@@ -7,7 +7,8 @@ pub module
 
 must only panic explicitly
 
-import ./pinlist { Pin, PinId, PinList, Place, Problem, Slot }
+import ./layout { Layout }
+import ./pinlist { Pin, PinId, PinList, Pinned, Place, Problem, Slot }
 
 // An item with its key.
 pub data Entry<K: Owned, T: Owned> { key: K, item: T }
@@ -36,10 +37,10 @@ KeyProblem<K: Owned + Shown> is Shown {
 }
 
 pub type KeyedList<K: Key + Copy + Owned, T: Owned> {
-  entries: PinList<Entry<K, T>>,
+  internal readonly entries: PinList<Entry<K, T>>,
   free_keys: Set<K>,
   // The key of each pinned item, with its pin's mark.
-  marks: Map<K, Mark>,
+  internal readonly marks: Map<K, Mark>,
 }
   // The index is never out of date, and each of its keys belongs to just one item.
   claim are_keys_of(@free_keys, @entries.free_items)
@@ -47,6 +48,20 @@ pub type KeyedList<K: Key + Copy + Owned, T: Owned> {
     @entries.pinned.count(pin => pin.item.key == key) == Int(@marks.has(key))
   }
   claim every key: K { not (@free_keys.has(key) and @marks.has(key)) }
+  // Unless it's meant to change their contents, no edit gives a key another item.
+  claim every pub method except [get, at, find, replace_free, refresh] {
+    (every entry in @entries.free_items {
+      if (old self).has_key(entry.key) { (old self).holds(entry) }
+    })
+      and every pin in @entries.pinned {
+        if (old self).has_key(pin.item.key) { (old self).holds(pin.item) }
+      }
+  }
+
+spec fn KeyedList.holds(self, entry: Entry<K, T>) -> Bool {
+  (any other in @entries.free_items { identical(other, entry) })
+    or any pin in @entries.pinned { identical(pin.item, entry) }
+}
 
 // Whether each of these keys belongs to just one entry, and no entry has any other.
 spec fn are_keys_of<K: Key + Copy + Owned, T: Owned>(keys: Set<K>, entries: [Entry<K, T>]) -> Bool {
@@ -175,7 +190,7 @@ pub fn KeyedList.sort_free_with(edit self, before: fn(Entry<K, T>, Entry<K, T>) 
 }
 
 pub fn KeyedList.retain_free(edit self, keep: fn(Entry<K, T>) -> Bool) {
-  proof no_key_is_repeated(@free_keys, @entries.free_items)
+  proof no_key_is_repeated(self)
   @entries.retain_free(keep)
   @free_keys = keys_of(@entries.free_items)
 }
@@ -342,19 +357,39 @@ pub fn KeyedList.refresh(edit self, take feed: List<Entry<K, T>>) -> ignorable R
   claim never panics
   claim every key: K {
     @has_key(key) == (carries(old feed, key) or (old self).mark_of(key) == :kept)
+      and @mark_of(key) == if @has_key(key) { (old self).mark_of(key) } else { none }
   }
+
+  claim identical(@free_items(), firsts(old feed).filter(entry => not (old @marks).has(entry.key)))
+
+  // Only its contents change in a pin that stays, so it has the same rank and the same news.
+  claim identical(
+    @entries.pinned,
+    (old @entries.pinned)
+      .map(pin => corrected(pin, contents(old feed, pin.item.key)))
+      .filter(pin => @marks.has(pin.item.key)),
+  )
+  claim result.added
+    == firsts(old feed).filter(entry => not (old self).has_key(entry.key)).map(entry => entry.key)
+  claim result.skipped == repeats(old feed)
+  claim Layout.new.calls.size == 1
 
   SplitFeed { free, free_keys, corrections, added, skipped } = take @split(feed)
   marks = @marks.filter((key, mark) => mark is :kept or corrections.has(key))
   removed = @keys_outside(free_keys, marks)
 
+  proof no_key_is_repeated(self)
   correct_pinned(edit @entries, corrections)
-  spec corrected = @entries.pinned
+  prove identical(
+    @entries.pinned,
+    (old @entries.pinned).map(pin => corrected(pin, contents(old feed, pin.item.key))),
+  )
+  spec pinned = @entries.pinned
   prove every key: K {
-    corrected.filter(pin => marks.has(pin.item.key)).count(pin => pin.item.key == key)
+    pinned.filter(pin => marks.has(pin.item.key)).count(pin => pin.item.key == key)
       == Int(marks.has(key))
   } by {
-    count_after_filter(corrected, pin => marks.has(pin.item.key), pin => pin.item.key == key)
+    count_after_filter(pinned, pin => marks.has(pin.item.key), pin => pin.item.key == key)
   }
 
   @entries.refill(free, entry => marks.has(entry.key))
@@ -375,6 +410,16 @@ type SplitFeed<K: Key + Copy + Owned, T: Owned> {
 
 fn KeyedList.split(self, take feed: List<Entry<K, T>>) -> SplitFeed<K, T> {
   claim are_keys_of(result.free_keys, result.free)
+  claim identical(result.free, firsts(old feed).filter(entry => not @marks.has(entry.key)))
+  claim result.added
+    == firsts(old feed).filter(entry => not @has_key(entry.key)).map(entry => entry.key)
+  claim result.skipped == repeats(old feed)
+  claim every key: K {
+    if @marks.has(key) {
+      identical(result.corrections.get(key), contents(old feed, key))
+    }
+  }
+
   claim every key: K {
     result.free_keys.has(key) == (carries(old feed, key) and not @marks.has(key))
       and result.corrections.has(key) == (carries(old feed, key) and @marks.has(key))
@@ -383,6 +428,19 @@ fn KeyedList.split(self, take feed: List<Entry<K, T>>) -> SplitFeed<K, T> {
   var split = SplitFeed<K, T> {}
   for at, entry in take feed {
     invariant are_keys_of(split.free_keys, split.free)
+    invariant identical(
+      split.free,
+      firsts((old feed)[..at]).filter(first => not @marks.has(first.key)),
+    )
+    invariant split.added
+      == firsts((old feed)[..at]).filter(first => not @has_key(first.key)).map(first => first.key)
+    invariant split.skipped == repeats((old feed)[..at])
+    invariant every key: K {
+      if @marks.has(key) {
+        identical(split.corrections.get(key), contents((old feed)[..at], key))
+      }
+    }
+
     invariant every key: K {
       split.free_keys.has(key) == (carries((old feed)[..at], key) and not @marks.has(key))
         and split.corrections.has(key) == (carries((old feed)[..at], key) and @marks.has(key))
@@ -416,9 +474,13 @@ fn correct_pinned<K: Key + Copy + Owned, T: Owned>(
   edit entries: PinList<Entry<K, T>>,
   take corrections: Map<K, T>,
 ) {
+  proved require entries.pinned.all_distinct(pin => pin.item.key)
   claim never panics
   claim entries.pinned.size == old entries.pinned.size
-  claim every rank, pin in old entries.pinned { entries.pinned[rank].item.key == pin.item.key }
+  claim every rank, pin in old entries.pinned {
+    identical(entries.pinned[rank], corrected(pin, (old corrections).get(pin.item.key)))
+  }
+
   claim every key: K {
     entries.pinned.count(pin => pin.item.key == key)
       == (old entries.pinned).count(pin => pin.item.key == key)
@@ -427,7 +489,12 @@ fn correct_pinned<K: Key + Copy + Owned, T: Owned>(
   for rank in 0..entries.pinned.size {
     invariant entries.pinned.size == old entries.pinned.size
     invariant every other, pin in old entries.pinned {
-      entries.pinned[other].item.key == pin.item.key
+      if other < rank {
+        identical(entries.pinned[other], corrected(pin, (old corrections).get(pin.item.key)))
+      } else {
+        identical(entries.pinned[other], pin)
+          and identical(corrections.get(pin.item.key), (old corrections).get(pin.item.key))
+      }
     }
 
     edit entry = entries.pinned_item(rank) else stale_index()
@@ -503,6 +570,34 @@ internal spec fn carries<K: Key + Owned, T: Owned>(entries: [Entry<K, T>], key: 
   any entry in entries { entry.key == key }
 }
 
+// The item of the first entry that has this key.
+internal spec fn contents<K: Key + Owned, T: Owned>(entries: [Entry<K, T>], key: K) -> T? {
+  entries[try entries.find_where(entry => entry.key == key)].item
+}
+
+// The first entry with each key, in order.
+internal spec fn firsts<K: Key + Owned, T: Owned>(feed: [Entry<K, T>]) -> [Entry<K, T>] {
+  claim every entry in result { identical(contents(feed, entry.key), some(entry.item)) }
+
+  last = feed.last() else return []
+  earlier = feed[..feed.size - 1]
+  if carries(earlier, last.key) { firsts(earlier) } else { firsts(earlier) + [last] }
+}
+
+// The keys of all the other entries, in order.
+spec fn repeats<K: Key + Owned, T: Owned>(feed: [Entry<K, T>]) -> [K] {
+  last = feed.last() else return []
+  earlier = feed[..feed.size - 1]
+  if carries(earlier, last.key) { repeats(earlier) + [last.key] } else { repeats(earlier) }
+}
+
+internal spec fn corrected<K: Owned, T: Owned>(
+  pin: Pinned<Entry<K, T>>,
+  item: T?,
+) -> Pinned<Entry<K, T>> {
+  Pinned { ..pin, item: Entry { key: pin.item.key, item: item else pin.item.item } }
+}
+
 proof fn count_after_filter<Item: Exact>(
   items: [Item],
   keep: fn(Item) -> Bool,
@@ -511,13 +606,21 @@ proof fn count_after_filter<Item: Exact>(
   claim items.filter(keep).count(counts) == items.count(item => keep(item) and counts(item))
 }
 
-proof fn no_key_is_repeated<K: Key + Copy + Owned, T: Owned>(keys: Set<K>, entries: [Entry<K, T>]) {
-  require are_keys_of(keys, entries)
-  claim entries.all_distinct(entry => entry.key)
+proof fn no_key_is_repeated<K: Key + Copy + Owned, T: Owned>(list: KeyedList<K, T>) {
+  spec free = list.entries.free_items
+  spec pinned = list.entries.pinned
 
-  prove every later, entry in entries {
-    every earlier in 0..later { entries[earlier].key != entry.key }
+  claim free.all_distinct(entry => entry.key) and pinned.all_distinct(pin => pin.item.key)
+
+  prove every later, entry in free {
+    every earlier in 0..later { free[earlier].key != entry.key }
   } by {
-    prove entries.count(other => other.key == entry.key) <= 1
+    prove free.count(other => other.key == entry.key) <= 1
+  }
+
+  prove every later, pin in pinned {
+    every earlier in 0..later { pinned[earlier].item.key != pin.item.key }
+  } by {
+    prove pinned.count(other => other.item.key == pin.item.key) <= 1
   }
 }

@@ -1,6 +1,6 @@
 // Like proved.stet, for the rules about keys and refreshing.
 
-import ./keyed { Entry, KeyedList, Mark, carries }
+import ./keyed { Entry, KeyedList, Mark, carries, contents, corrected, firsts }
 import ./pinlist { PinId, Place, Slot }
 
 pub type Story = Entry<Text, Int>
@@ -26,14 +26,14 @@ pub proof fn no_two_items_share_a_key(page: Page, key: Text) {
 }
 
 // Writing through `find` changes just that item, and no key.
-pub fn write_key(edit page: Page, key: Text, contents: Int) {
+pub fn write_key(edit page: Page, key: Text, value: Int) {
   claim never panics
   claim every slot: Slot {
     page.key_of(slot) == (old page).key_of(slot)
-      and page.get(slot) == if page.key_of(slot) == key { contents } else { (old page).get(slot) }
+      and page.get(slot) == if page.key_of(slot) == key { value } else { (old page).get(slot) }
   }
 
-  if edit page.find(key) is some(item) { item = contents }
+  if edit page.find(key) is some(item) { item = value }
 }
 
 // After a refresh, the page shows the feed's stories and the kept pins, once each, and nothing
@@ -47,6 +47,51 @@ pub fn a_refresh_shows_the_feed(edit page: Page, feed: [Story], key: Text) {
 
   page.refresh(copy feed)
   proof no_two_items_share_a_key(page, key)
+}
+
+// A story has the contents that the feed first gives it, and a kept pin that it lacks has its own.
+pub fn a_refresh_gives_the_feeds_contents(edit page: Page, feed: [Story], key: Text) {
+  claim if page.has_key(key) {
+    page.find(key) == (contents(feed, key) else (old page).find(key))
+  }
+
+  page.refresh(copy feed)
+}
+
+// A pin holds what was last reported of it, so the same pins in the same layout have the same news.
+pub fn a_second_refresh_changes_nothing(edit page: Page, feed: [Story]) -> ProofOnly<Bool> {
+  claim result
+
+  page.refresh(copy feed)
+  spec once = page
+  again = page.refresh(copy feed)
+  prove every key: Text { page.mark_of(key) == once.mark_of(key) }
+  prove identical(page.free_items(), once.free_items()) by {
+    filter_same(
+      firsts(feed),
+      entry => not once.marks.has(entry.key),
+      entry => not (old page).marks.has(entry.key),
+    )
+  }
+
+  prove every pin in once.entries.pinned {
+    identical(corrected(pin, contents(feed, pin.item.key)), pin)
+  }
+
+  prove identical(
+    once.entries.pinned.map(pin => corrected(pin, contents(feed, pin.item.key))),
+    once.entries.pinned,
+  )
+  proof filter_all(once.entries.pinned, pin => page.marks.has(pin.item.key))
+  prove identical(page.entries.pinned, once.entries.pinned)
+  prove page.pins() == once.pins()
+  prove every position: Int { page.slot_at(position) == once.slot_at(position) }
+  spec is_unchanged = identical(page.free_items(), once.free_items())
+    and identical(page.entries.pinned, once.entries.pinned)
+    and page.pins() == once.pins()
+    and (every position: Int { page.slot_at(position) == once.slot_at(position) })
+    and every key: Text { page.mark_of(key) == once.mark_of(key) }
+  proof_only(is_unchanged and again.added == [])
 }
 
 // Only a pinned item has a mark.
@@ -104,15 +149,40 @@ pub fn apply(edit page: Page, change: Change) {
     :set_mark(key, mark) => page.set_mark(key, mark)
     :refresh(feed) => page.refresh(feed)
     :take_reports => _ = page.take_reports()
-    :write_key(key, contents) => write_key(edit page, key, contents)
-    :write_slot(slot, contents) => if edit page.get(slot) is some(item) { item = contents }
-    :write_position(position, contents) => if edit page.at(position) is some(item) {
-      item = contents
-    }
+    :write_key(key, value) => write_key(edit page, key, value)
+    :write_slot(slot, value) => if edit page.get(slot) is some(item) { item = value }
+    :write_position(position, value) => if edit page.at(position) is some(item) { item = value }
   }
 }
 
-// Nor does a call that reads the list panic or hang.
+// However items are added, moved, pinned or removed, a key that stays finds the item that it did.
+pub fn an_item_keeps_its_key(edit page: Page, change: Change, key: Text) {
+  require change is not :replace(_)
+    | :refresh(_)
+    | :write_key(_, _)
+    | :write_slot(_, _)
+    | :write_position(_, _)
+  claim if (old page).has_key(key) and page.has_key(key) { page.find(key) == (old page).find(key) }
+
+  proof find_gives_what_is_stored(page, key)
+  apply(edit page, change)
+  proof find_gives_what_is_stored(page, key)
+}
+
+proof fn find_gives_what_is_stored(page: Page, key: Text) {
+  claim every story in page.free_items() {
+    if story.key == key { page.find(key) == story.item }
+  }
+
+  claim every pin in page.entries.pinned {
+    if pin.item.key == key { page.find(key) == pin.item.item }
+  }
+
+  claim page.has_key(key)
+    == (carries(page.free_items(), key) or any pin in page.entries.pinned { pin.item.key == key })
+}
+
+// No call that reads the list panics or hangs.
 pub fn every_read_returns(page: Page, position: Int, slot: Slot, id: PinId, key: Text) {
   claim never panics
   claim terminates
