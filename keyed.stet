@@ -487,7 +487,6 @@ fn correct_pinned<K: Key + Copy + Owned, T: Owned>(
   }
 
   for rank in 0..entries.pinned.size {
-    invariant entries.pinned.size == old entries.pinned.size
     invariant every other, pin in old entries.pinned {
       if other < rank {
         identical(entries.pinned[other], corrected(pin, (old corrections).get(pin.item.key)))
@@ -510,13 +509,7 @@ fn keys_of<K: Key + Copy + Owned, T: Owned>(entries: [Entry<K, T>]) -> Set<K> {
   claim if entries.all_distinct(entry => entry.key) { are_keys_of(result, entries) }
 
   var keys = Set<K>()
-  for at, entry in entries {
-    invariant every key: K { keys.has(key) == carries(entries[..at], key) }
-    invariant if entries.all_distinct(other => other.key) { are_keys_of(keys, entries[..at]) }
-
-    keys.add(entry.key)
-  }
-
+  for entry in entries { keys.add(entry.key) }
   keys
 }
 
@@ -538,9 +531,7 @@ fn distinct_keys<K: Key + Copy + Owned, T: Owned>(
   var keys = Set<K>()
   for at, entry in entries {
     invariant are_keys_of(keys, entries[..at])
-    invariant every key: K { not (keys.has(key) and marks.has(key)) }
     invariant entries[..at].all_distinct(other => other.key)
-    invariant every i in 0..at { keys.has(entries[i].key) }
 
     if marks.has(entry.key) or not keys.add(entry.key) { fail :duplicate_key(entry.key) }
   }

@@ -78,10 +78,6 @@ pub fn a_second_refresh_changes_nothing(edit page: Page, feed: [Story]) -> Proof
     identical(corrected(pin, contents(feed, pin.item.key)), pin)
   }
 
-  prove identical(
-    once.entries.pinned.map(pin => corrected(pin, contents(feed, pin.item.key))),
-    once.entries.pinned,
-  )
   proof filter_all(once.entries.pinned, pin => page.marks.has(pin.item.key))
   prove identical(page.entries.pinned, once.entries.pinned)
   prove page.pins() == once.pins()
