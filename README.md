@@ -1,7 +1,8 @@
 # pinlist
 
 A Stet package for a list in which some items are pinned to places, counted from either end, while
-all the others flow around them through insertions, removals and sorts.
+all the others flow around them through insertions, removals and sorts. Its items can also have
+[keys](#keys-and-feeds), so that it can be refreshed from a feed.
 
 Add it to your project with `stet add PATH/TO/pinlist lists/pinlist`.
 
@@ -69,6 +70,58 @@ hear of every move, or after several for their net effect.
 A lookup or a removal returns none for what isn't there. Any other edit fails with a `Problem` if
 it's given a bad index or id, and then changes nothing.
 
+## Keys and feeds
+
+In a `KeyedList`, every item has a key of its own, such as a Text or an Int.
+
+```stet
+import lists/pinlist/keyed { Entry, KeyedList }
+
+fn main() {
+  var page = KeyedList<Text, Text>.new([Entry("a", "otters"), Entry("b", "strom")])
+  page.add_pinned("x", "CROSSWORD", :back(0))
+  page.pin_key("b", :front(0), mark: :feed_bound)
+
+  page.refresh([Entry("c", "comet"), Entry("a", "otters"), Entry("b", "storm")])
+  Console.print(page.list().map(entry => entry.item).join(" "))  // storm comet otters CROSSWORD
+
+  keys = page.refresh([Entry("c", "comet")])
+  Console.print(keys.removed.join(" "))  // b a
+}
+```
+
+It has all the calls above, by the same rules, with these differences:
+
+- A call that adds an item takes its key just before it. Lists of items, closures and `remove` use an
+  `Entry`, which has the `key` and the `item`, and `free_items()` is a call. `get` and `at` lend just
+  the item, so changing it can't change its key.
+- `new`, `replace_free` and the calls that add an item fail with `:duplicate_key(key)` at the first key
+  that clashes with an earlier one, or with one that stays. `empty()` is a `new()` that can't fail.
+- Each pin has a **mark**, `:kept` or `:feed_bound`, and each call that pins or repins takes a `mark`
+  last. If you leave it out, a new pin is kept, and a repin leaves the mark alone.
+
+| To | Call |
+|-|-|
+| Learn a key | `key_at(position)`, `key_of(slot)`, and so `key_of(:pinned(report.id))` for a report |
+| Look up a key | `has_key(key)`, `find(key)` for the item, `slot_of(key)`, `position_of_key(key)` |
+| Edit by key | `remove_key(key)`, `pin_key(key, place, priority, mark)`, `unpin_key(key)` |
+| Read or change a mark | `mark_of(key)`, `set_mark(key, mark)` |
+| Refill the list | `refresh(feed)` |
+
+`pin_key` repins an item that's already pinned. If you leave out the priority, a new pin's is 0, and a
+repin leaves it alone. For an unknown key, a lookup or a removal returns none, and any other edit fails
+with `:no_such_key(key)`. Unpinning or marking a free item fails with `:not_pinned(key)`. These three
+failures are a `KeyProblem`, and change nothing.
+
+`refresh` never fails, and reports treat it as one edit.
+
+1. Where the feed repeats a key, the first counts, and the rest are skipped.
+2. A pinned item takes the feed's contents. The feed's other items become the free ones, in its order.
+3. If its key isn't in the feed, a kept pin stays, and a feed-bound one is removed with its item.
+
+It returns the keys `added` and `skipped`, in the feed's order, and those `removed`, as they were
+displayed.
+
 ## Cost
 
 With p pins, `at`, `slot_at`, `free_before` and the position of a free item take O(log p) time,
@@ -79,6 +132,12 @@ out again, without looking at the free items. In a list of a million items, that
 for 10 pins, up to 0.25 ms for 1,000 and 1 to 16 ms for 10,000. At worst it's O(p²), as it is for pins
 that run backward from the end. So load many items with `new` or `replace_free`, and not one at a
 time. Pins can only be added singly, which took under 0.1 s for 1,000, and 3 to 50 s for 10,000.
+
+In a keyed list, `has_key`, `mark_of`, `set_mark` and the check for a clash are hash lookups. The other
+calls by key search the pins for a pinned item, and the free items for a free one. `retain_free` hashes
+the remaining keys again. A refresh lays out the pins once, and otherwise takes time roughly in
+proportion to the list and the feed. For a million items, that was 0.1 s with Int keys and 1,000 pins,
+and 0.3 s with Text keys and 3,000.
 
 ## What's proved
 
@@ -109,16 +168,35 @@ are in [pinlist.stet](pinlist.stet).
   adding a pin to a list that has already given out 2^63 - 1 ids.
 - No edit or lookup loops forever.
 
+A keyed list keeps its items in a PinList, which lays them out. Its own rules are in
+[keyed_proved.stet](keyed_proved.stet) and [keyed.stet](keyed.stet).
+
+- No two items share a key, and each item's key finds that item, its slot and its position.
+- A key that stays in the list finds the same contents, unless you write to the item, replace the free
+  items or refresh. Writing through `find` changes just that item, and no key.
+- Making a list or replacing its free items fails exactly when keys would clash, and names the first
+  that does. Adding an item fails only for a key that's taken, or a bad index.
+- Pinning by key fails only for an unknown key, and unpinning only for that or a free item.
+- An edit that fails has changed nothing.
+- After a refresh, every story in the feed is shown exactly once, with the first contents that the
+  feed gave it. So is each kept pin, and nothing else is. The free items are in the feed's order.
+- A pin that stays through a refresh has the same id, place, priority, mark and order among the other
+  pins, and the list remembers what it last reported of it.
+- A refresh lays out the pins once, and returns the right keys as added and skipped, in order.
+- Repeating a refresh at once changes no item, pin, position or mark, nor what was last reported of a
+  pin, which is all that a report depends on.
+- No edit or lookup panics or loops forever, apart from running out of ids.
+
 ### Where the proofs stop
 
-- They're checked for the item types and closures that this project uses, such as Text. A closure of
+- They're checked for the keys, items and closures that this project uses, such as Text. A closure of
   your own can still panic or hang, and a program can still run out of memory.
 - A copy of a list is another list, so the two may give the same id to different new pins. If you
   undo by going back to a copy, forget the ids that were given since you made it.
 - A place holds a Size, from 0 to 2^56. Making `:front(n)` from a negative n panics in your own code,
   so check a number from outside with `Size.of(n)`.
-- `stet add` mentions two calls of `panic`. One is for running out of ids. The other is a check at run
-  time that the layout matches the items, which is proved never to fail.
+- `stet add` mentions three calls of `panic`. One is for running out of ids. The others are checks at
+  run time that the layout and the index of keys match the items, which are proved never to fail.
 
 ### What's only tested
 
@@ -130,5 +208,11 @@ grows with the logarithm of the pins. It also checks that the list's length does
 translation, a layout, a report or an edit at the end. The times under Cost were measured by hand, and
 nothing checks the cost of a sort, `retain_free`, `list`, `each` or an edit in the middle.
 
+In a keyed list, the keys that a refresh returns as removed are only tested. So is that the other calls
+do just what a PinList's do, such as passing on the right place and priority, and that they leave the
+right marks. [test/keyed_growth.sh](test/keyed_growth.sh) checks how the work of `has_key`, `push_free`
+and `refresh` grows, and [test/million.sh](test/million.sh) refreshes a million items.
+
 The tests also run generated edits beside a plain model that fills in the whole page each time, and
-[test/import.sh](test/import.sh) releases a separate program that makes every call.
+keyed ones beside a PinList whose keys are kept by hand. [test/import.sh](test/import.sh) releases
+separate programs that make every call.
