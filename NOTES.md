@@ -1,8 +1,10 @@
 # Notes
 
 ## Open questions
-- **What priority does a pinned item have, once it's pinned again by its key with none given?** We say
-  the one that it had, as with its mark, so that moving a pin doesn't weaken it. A new pin's is 0.
+- **What should a drop or a drag do if a pin would hold the position that it asks for?** The ticket
+  lists no such failure, but a free item can't be shown there without breaking rule 3 or 4, and landing
+  beside the pin would break rule 13. We say that it fails, naming the position and the pin. So while
+  an item is pinned last, a drop at the list's size fails, although that's in range.
 
 ## Rules that must always hold
 1. Every item appears exactly once, and no place is empty.
@@ -19,6 +21,9 @@
 11. After a refresh, every story in the feed is shown exactly once, and nothing else is, except kept
     pins.
 12. Repeating a refresh at once changes nothing, and brings no new report.
+13. After a drop or a drag succeeds, the item is shown at the position that was asked for.
+14. Neither a drop nor a drag changes the order of the other free items.
+15. A drop or a drag that fails changes nothing.
 
 ## Other rules
 - A displaced pin never takes another pin's own place, even a weaker one's.
@@ -39,13 +44,26 @@
 - A few thousand pins are enough, so an edit may lay them all out again.
 - Sorting and filtering can't fail, so their closures have to handle their own failures.
 
+### Drag and drop
+- A drop's position, and a drag's second, is the item's position afterward. A drop's is from 0 up to
+  the list's size before it.
+- Both return the item's index among the free items. It's free afterward, and a dragged one keeps its
+  key and contents. Reports treat each as one edit.
+- Dragging a free item to where it is changes nothing. Dragging a pinned one there still fails.
+- Whether a pin holds a drop's position goes by the page as it would be afterward, one item longer.
+  A displaced pin holds its position as any other does.
+- Each fails for the first of these that applies: a position out of range, named as a position (a
+  drag's first before its second); a dragged item that's pinned, named by its pin, or a dropped key
+  that's taken; and a position that a pin would hold.
+
 ### Keys
 - A keyed list does all that a plain one does, by the same rules.
 - An item keeps its key while it's in the list, even if its contents are changed in place.
 - Making a list, adding an item or replacing the free items fails if two items would share a key. It
   names the first given key that clashes with an earlier one or one that stays, and changes nothing.
 - An insertion that has both a bad index and a key that's taken fails for its index.
-- Pinning an item that's already pinned repins it.
+- Pinning an item that's already pinned repins it. Pinning it again by key, with no priority given,
+  keeps the pin's priority. A new pin's is 0.
 - For an unknown key, a lookup or removal finds nothing. Pinning, unpinning or marking it fails, names
   it and changes nothing. So does unpinning or marking a free item, as a distinct failure.
 - Neither asking whether a key is present nor adding a free item at the end walks the free items.
