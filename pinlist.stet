@@ -42,6 +42,19 @@ Problem is Shown {
   }
 }
 
+// Why a drop or a drag failed, in which case it has changed nothing. `:position_held` names the
+// position that was asked for, and the pin that would be displayed there.
+pub type PositionProblem = no_such_position(Int) | position_held(Int, PinId)
+
+PositionProblem is Shown {
+  fn text(self) -> Text {
+    match self {
+      :no_such_position(position) => "position {position} is outside the list"
+      :position_held(position, id) => "pin {id.number} would hold position {position}"
+    }
+  }
+}
+
 // `shown_at` counts from the pin's own end, so that a pin that stays second to last isn't reported
 // again whenever the list grows.
 type Displacement { asked_for: Place, standing: Standing, shown_at: Place }
@@ -151,9 +164,9 @@ pub fn PinList.position_of(self, slot: Slot) -> Int? {
   }
 }
 
-// Counts the free items that are displayed before a position, which may be the list's size. That's
-// the index to give `insert_free` for an item that's dropped there, even if a pin holds the
-// position.
+// Counts the free items that are displayed before a position, which may be the list's size. An item
+// that's inserted at that index follows just those free items, but pins may put it at another
+// position. To choose its position, use `drop`.
 pub fn PinList.free_before(self, position: Int) -> Int? {
   claim never panics
   claim never allocates
@@ -266,6 +279,24 @@ pub fn PinList.move_free(edit self, from: Int, to: Int) fails Problem {
   if not @has(:free(to)) { fail :no_such_index(to) }
   item = @free_items.remove(from)
   @free_items.insert(to, item)
+}
+
+// Adds a free item so that it's displayed at this position, which may be the list's size, and
+// returns its index. It fails if a pin would hold that position once the list is one item longer.
+pub fn PinList.drop(edit self, position: Int, take item: T) -> ignorable Int fails PositionProblem {
+  if not 0 <= position <= @size() { fail :no_such_position(position) }
+
+  // Pins can move as the list grows, so only the new layout says which positions will be open.
+  grown = Layout.new(@pinned.map(pin => pin.place), @free_items.size + @pinned.size + 1)
+  if grown.seating.holder(position) is some(rank) {
+    fail :position_held(position, (@pinned.get(rank) else stale_layout()).id)
+  }
+
+  index = grown.seating.open_before(position)
+  if not 0 <= index <= @free_items.size { stale_layout() }
+  @free_items.insert(index, item)
+  @layout = grown
+  index
 }
 
 // Sorts the free items by a key. Those that tie keep their order.

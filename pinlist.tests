@@ -123,7 +123,7 @@ test "an id isn't given again, even after the last pin has gone" {
   expect not list.has(:pinned(first)) and list.get(:pinned(first)) is none
 }
 
-test "an item that's dropped on a pin goes just past it" {
+test "an item that's inserted at the index for a pin's position goes just past the pin" {
   var list = page("abc")
   expect List.filled_by(7, position => list.free_before(position)) == [0, 1, 2, 2, 3, 3, none]
   list.insert_free(2, "x")
@@ -274,6 +274,59 @@ test "a pin that leaves and returns between two calls has no news" {
   var list = page("abc")
   list.replace_free(list.replace_free([]))
   expect list.take_reports() == []
+}
+
+test "a dropped item is shown where it was dropped" {
+  var list = letters("abcd")
+  list.add_pinned("P", :front(1))
+  list.add_pinned("X", :back(0))
+  expect list.drop(3, "n") == 2 and shown(list) == "aPbncdX"
+  expect list.drop(0, "m") == 0 and shown(list) == "mPabncdX"
+  expect list.take_reports() == []
+}
+
+test "an empty list can be filled by drops" {
+  var list = letters("")
+  expect list.drop(0, "a") == 0 and list.drop(1, "b") == 1 and list.drop(1, "c") == 1
+  expect shown(list) == "acb"
+}
+
+test "a drop outside the list names its position" {
+  var list = letters("ab")
+  list.add_pinned("P", :front(0))
+  bad = each(Int.min_value(), -1, 4, Int.max_value())
+  expect list.drop(bad, "n") fails :no_such_position(bad)
+  expect shown(list) == "Pab"
+}
+
+test "a drop can have the position that a pin leaves, but not one that a pin keeps or moves to" {
+  var list = letters("ab")
+  first = list.add_pinned("P", :front(0))
+  last = list.add_pinned("X", :back(0))
+  expect list.drop(0, "n") fails :position_held(0, first)
+  expect list.drop(4, "n") fails :position_held(4, last)
+  expect shown(list) == "PabX"
+  expect list.drop(3, "n") == 2 and shown(list) == "PabnX"
+}
+
+test "a drop can't keep a pin from nearing its place, or from returning to it" {
+  var list = letters("")
+  id = list.add_pinned("P", :front(2))
+  _ = list.take_reports()
+  expect list.drop(1, "a") fails :position_held(1, id)
+  expect list.take_reports() == []
+  expect list.drop(0, "a") == 0 and shown(list) == "aP"
+  expect list.drop(2, "b") fails :position_held(2, id)
+  expect standings(list.take_reports()) == [(id, 1, :too_short)]
+  expect list.drop(1, "b") == 1 and shown(list) == "abP"
+  expect standings(list.take_reports()) == [(id, 2, :in_place)]
+}
+
+test "a problem with a position names it as a position" {
+  var list = letters("")
+  id = list.add_pinned("P", :front(0))
+  expect "{PositionProblem.no_such_position(7)}" == "position 7 is outside the list"
+  expect "{PositionProblem.position_held(3, id)}" == "pin 0 would hold position 3"
 }
 
 data Found { position: Int }
