@@ -42,14 +42,16 @@ Problem is Shown {
   }
 }
 
-// Why a drop or a drag failed, in which case it has changed nothing. `:position_held` names the
-// position that was asked for, and the pin that would be displayed there.
-pub type PositionProblem = no_such_position(Int) | position_held(Int, PinId)
+// Why a drop or a drag failed, in which case it has changed nothing. `:item_pinned` names the pin
+// of the item that was dragged. `:position_held` names the position that was asked for, and the pin
+// that would be displayed there.
+pub type PositionProblem = no_such_position(Int) | item_pinned(PinId) | position_held(Int, PinId)
 
 PositionProblem is Shown {
   fn text(self) -> Text {
     match self {
       :no_such_position(position) => "position {position} is outside the list"
+      :item_pinned(id) => "pin {id.number} holds that item, so it can't be dragged"
       :position_held(position, id) => "pin {id.number} would hold position {position}"
     }
   }
@@ -297,6 +299,22 @@ pub fn PinList.drop(edit self, position: Int, take item: T) -> ignorable Int fai
   @free_items.insert(index, item)
   @layout = grown
   index
+}
+
+// Moves the free item that's displayed at position `from`, so that it's displayed at `to`, and
+// returns its index. It fails if a pin holds either position.
+pub fn PinList.drag(edit self, from: Int, to: Int) -> ignorable Int fails PositionProblem {
+  source = @slot_at(from) else fail :no_such_position(from)
+  target = @slot_at(to) else fail :no_such_position(to)
+  match (source, target) {
+    (:pinned(id), _) => fail :item_pinned(id)
+    (_, :pinned(id)) => fail :position_held(to, id)
+    (:free(from_index), :free(to_index)) => {
+      // The size doesn't change, so no pin moves, and each index keeps its position.
+      @move_free(from_index, to_index) catch _ { stale_layout() }
+      to_index
+    }
+  }
 }
 
 // Sorts the free items by a key. Those that tie keep their order.

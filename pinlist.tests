@@ -285,8 +285,9 @@ test "a dropped item is shown where it was dropped" {
   expect list.take_reports() == []
 }
 
-test "an empty list can be filled by drops" {
+test "an empty list has nothing to drag, and can be filled by drops" {
   var list = letters("")
+  expect list.drag(0, 0) fails :no_such_position(0)
   expect list.drop(0, "a") == 0 and list.drop(1, "b") == 1 and list.drop(1, "c") == 1
   expect shown(list) == "acb"
 }
@@ -322,10 +323,59 @@ test "a drop can't keep a pin from nearing its place, or from returning to it" {
   expect standings(list.take_reports()) == [(id, 2, :in_place)]
 }
 
+test "a dragged item is shown where it was dragged to, whichever way it travels" {
+  var list = letters("abcd")
+  list.add_pinned("P", :front(1))
+  list.add_pinned("X", :back(0))
+  expect list.drag(0, 3) == 2 and shown(list) == "bPcadX"
+  expect list.drag(4, 0) == 0 and shown(list) == "dPbcaX"
+  expect list.drag(2, 2) == 1 and shown(list) == "dPbcaX"
+  expect list.take_reports() == []
+}
+
+test "a drag outside the list names its first bad position, even if the item is pinned" {
+  var list = letters("ab")
+  list.add_pinned("P", :front(0))
+  bad = each(Int.min_value(), -1, 3, 7, Int.max_value())
+  expect list.drag(each(0, 1), bad) fails :no_such_position(bad)
+  expect list.drag(bad, each(0, 1, 9)) fails :no_such_position(bad)
+  expect shown(list) == "Pab"
+}
+
+test "a pinned item can't be dragged, even to where it is" {
+  var list = letters("ab")
+  id = list.add_pinned("P", :front(0))
+  expect list.drag(0, each(0, 2)) fails :item_pinned(id)
+  expect shown(list) == "Pab"
+}
+
+test "nothing can be dragged onto a pin, even a displaced one" {
+  var list = letters("ab")
+  strong = list.add_pinned("S", :front(1))
+  weak = list.add_pinned("W", :front(1))
+  expect list.drag(0, 1) fails :position_held(1, strong)
+  expect list.drag(3, 2) fails :position_held(2, weak)
+  expect list.drag(2, 1) fails :item_pinned(weak)
+  expect shown(list) == "aSWb"
+}
+
+test "a drag moves no pin, and a drop that ends a collision is reported" {
+  var list = letters("abc")
+  list.add_pinned("P", :front(2))
+  id = list.add_pinned("Q", :back(2))
+  expect shown(list) == "aQPbc"
+  _ = list.take_reports()
+  expect list.drag(0, 4) == 2 and shown(list) == "bQPca"
+  expect list.take_reports() == []
+  expect list.drop(0, "n") == 0 and shown(list) == "nbPQca"
+  expect standings(list.take_reports()) == [(id, 3, :in_place)]
+}
+
 test "a problem with a position names it as a position" {
   var list = letters("")
   id = list.add_pinned("P", :front(0))
   expect "{PositionProblem.no_such_position(7)}" == "position 7 is outside the list"
+  expect "{PositionProblem.item_pinned(id)}" == "pin 0 holds that item, so it can't be dragged"
   expect "{PositionProblem.position_held(3, id)}" == "pin 0 would hold position 3"
 }
 
