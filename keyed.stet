@@ -8,7 +8,7 @@ pub module
 must only panic explicitly
 
 import ./layout { Layout }
-import ./pinlist { Pin, PinId, PinList, Pinned, Place, Problem, Slot }
+import ./pinlist { Pin, PinId, PinList, Pinned, Place, PositionProblem, Problem, Slot }
 
 // An item with its key.
 pub data Entry<K: Owned, T: Owned> { key: K, item: T }
@@ -176,6 +176,23 @@ pub fn KeyedList.insert_free(edit self, index: Int, take key: K, take item: T)
 
 pub fn KeyedList.move_free(edit self, from: Int, to: Int) fails Problem {
   @entries.move_free(from, to)
+}
+
+// A key that's taken is refused after a position that's out of range, and before one that a pin
+// would hold.
+pub fn KeyedList.drop(edit self, position: Int, take key: K, take item: T) -> ignorable Int
+    fails PositionProblem | KeyProblem<K> {
+  if not 0 <= position <= @size() { fail PositionProblem.no_such_position(position) }
+  if @has_key(key) { fail KeyProblem<K>.duplicate_key(key) }
+
+  // A pin may still refuse the drop, so the key is only recorded afterward.
+  index = @entries.drop(position, Entry { key, item })
+  @free_keys.put(key)
+  index
+}
+
+pub fn KeyedList.drag(edit self, from: Int, to: Int) -> ignorable Int fails PositionProblem {
+  @entries.drag(from, to)
 }
 
 pub fn KeyedList.sort_free_by<K: Key + Copy + Owned, T: Owned, Order: Ordered>(

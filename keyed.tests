@@ -234,6 +234,74 @@ test "removed keys are listed as they were displayed, and not by their pins' str
   expect page.size() == 0
 }
 
+test "a key finds its item where it was dropped or dragged" {
+  var page = page_of("a:1 b:2")
+  page.add_pinned("P", 0, :front(0))
+  expect page.drop(2, "n", 3) == 1 and shown(page) == "P a:1 n:3 b:2"
+  expect page.position_of_key("n") == 2
+  expect page.drag(3, 1) == 0 and shown(page) == "P b:2 a:1 n:3"
+  expect page.position_of_key("b") == 1 and page.find("b") == 2
+  expect page.drop(1, "a", 4) fails :duplicate_key("a")
+  expect page.drop(9, "a", 4) fails :no_such_position(9)
+  expect shown(page) == "P b:2 a:1 n:3"
+}
+
+test "a drop on a pin fails for a key that's taken, and doesn't use up one that isn't" {
+  var page = page_of("a")
+  id = page.add_pinned("P", 0, :front(0))
+  taken = each("a", "P")
+  expect page.drop(0, taken, 0) fails :duplicate_key(taken)
+  expect page.drop(0, "n", 0) fails :position_held(0, id)
+  expect not page.has_key("n")
+  expect page.drop(1, "n", 0) == 0 and shown(page) == "P n a"
+}
+
+test "keyed drops and drags flow around pins" {
+  var page = page_of("a b c d")
+  page.add_pinned("P", 0, :front(1))
+  page.add_pinned("X", 0, :back(0))
+  if each(true, false) {
+    expect page.drop(3, "n", 0) == 2 and shown(page) == "a P b n c d X"
+    expect page.drop(0, "m", 0) == 0 and shown(page) == "m P a b n c d X"
+  } else {
+    expect page.drag(0, 3) == 2 and shown(page) == "b P c a d X"
+    expect page.drag(4, 0) == 0 and shown(page) == "d P b c a X"
+    expect page.drag(2, 2) == 1 and shown(page) == "d P b c a X"
+  }
+
+  expect news(edit page) == []
+}
+
+test "an empty keyed list has nothing to drag, and can be filled by drops" {
+  var page = Page.empty()
+  expect page.drag(0, 0) fails :no_such_position(0)
+  expect page.drop(0, "a", 0) == 0 and page.drop(1, "b", 0) == 1 and page.drop(1, "c", 0) == 1
+  expect shown(page) == "a c b"
+}
+
+test "a keyed list refuses a position that's out of range, and then a drag of a pinned item" {
+  var page = page_of("a b")
+  id = page.add_pinned("P", 0, :front(0))
+  expect page.drop(4, "n", 0) fails :no_such_position(4)
+  expect page.drop(-1, "n", 0) fails :no_such_position(-1)
+  expect page.drag(each(0, 1), 3) fails :no_such_position(3)
+  expect page.drag(7, 9) fails :no_such_position(7)
+  expect page.drag(0, 2) fails :item_pinned(id)
+  expect shown(page) == "P a b" and not page.has_key("n")
+}
+
+test "a keyed drag moves no pin, and a drop that ends a collision is reported" {
+  var page = page_of("a b c")
+  page.add_pinned("P", 0, :front(2))
+  page.add_pinned("Q", 0, :back(2))
+  expect shown(page) == "a Q P b c"
+  _ = page.take_reports()
+  expect page.drag(0, 4) == 2 and shown(page) == "b Q P c a"
+  expect news(edit page) == []
+  expect page.drop(0, "n", 0) == 0 and shown(page) == "n b P Q c a"
+  expect news(edit page) == [("Q", 3, :in_place)]
+}
+
 unique type Ticket { number: Int }
 
 test "keyed items needn't be copyable" {
