@@ -19,6 +19,8 @@ type Step =
   | push(StoryKey, u8)
   | insert(Offset, StoryKey, u8)
   | move(Offset, Offset)
+  | drop(Offset, StoryKey, u8)
+  | drag(Offset, Offset)
   | write(StoryKey, u8)
   | remove(Offset)
   | remove_key(StoryKey)
@@ -139,6 +141,11 @@ fn Model.take_step(edit self, step: Step) -> Answer {
       @list.insert_free(index, @new_story(key, item))
     }
     :move(from, to) => @list.move_free(from, to)
+    :drop(position, key, item) => {
+      if position > @list.size() { fail pinlist.PositionProblem.no_such_position(position) }
+      return :index(@list.drop(position, @new_story(key, item)))
+    }
+    :drag(from, to) => return :index(@list.drag(from, to))
     :write(key, item) => if @slot(key) is some(slot) {
       if edit @list.get(slot) is some(story) { story.item = item }
     }
@@ -173,6 +180,8 @@ fn take_step(edit list: KeyedList<Int, u8>, step: Step) -> Answer {
     :push(key, item) => list.push_free(key, item)
     :insert(index, key, item) => list.insert_free(index, key, item)
     :move(from, to) => list.move_free(from, to)
+    :drop(position, key, item) => return :index(list.drop(position, key, item))
+    :drag(from, to) => return :index(list.drag(from, to))
     :write(key, item) => if edit list.find(key) is some(found) { found = item }
     :remove(position) => return :removed(list.remove(list.slot_at(position) else :free(position)))
     :remove_key(key) => return :removed(list.remove_key(key))

@@ -1,6 +1,6 @@
 // Runs the package beside a plain model, which fills in the whole page after every edit.
 
-import pinlist { PinId, PinList, Place, Slot, Standing }
+import pinlist { PinId, PinList, Place, PositionProblem, Slot, Standing }
 import random
 
 // The ranges are small, so that pins often collide, tie and fall off the ends.
@@ -8,11 +8,13 @@ type Offset = Int where 0 <= it <= 7
 type Priority = Int where -1 <= it <= 1
 data Request { is_from_back: Bool, offset: Offset, priority: Priority }
 
-// A u8 picks an index or a position.
+// A u8 picks an index or a position. A drop's or a drag's may be just outside the list.
 type Step =
   | push
   | insert(u8)
   | move(u8, u8)
+  | drop(u8)
+  | drag(u8, u8)
   | remove(u8)
   | sort
   | retain(u8)
@@ -91,6 +93,38 @@ fn Model.remove(edit self, item: Int) {
   @pins.retain(pin => pin.item != item)
 }
 
+// Tries the item at each index, and keeps the one that shows it at this position.
+fn Model.drop(edit self, position: Int, item: Int) -> Int fails PositionProblem {
+  if not 0 <= position <= @size() { fail :no_such_position(position) }
+  for index in 0..=@free.size {
+    @free.insert(index, item)
+    if @page()[position] == item { return index }
+    @remove(item)
+  }
+
+  longer = Model { ..self, free: @free + [item] }
+  :pinned(id) = @slot(longer.page()[position]) else panic("no index reaches an open position")
+  fail :position_held(position, id)
+}
+
+fn Model.drag(edit self, from: Int, to: Int) -> Int fails PositionProblem {
+  item = @page().get(from) else fail :no_such_position(from)
+  if not 0 <= to < @size() { fail :no_such_position(to) }
+  if @slot(item) is :pinned(id) { fail :item_pinned(id) }
+  var moved = self
+  moved.remove(item)
+  index = moved.drop(to, item)
+  self = moved
+  index
+}
+
+// How a drop or a drag ended.
+type Landing = index(Int) | refused(PositionProblem)
+
+fn landing(gesture: fn() -> Int fails PositionProblem) -> Landing {
+  :index(gesture() catch problem { return :refused(problem) })
+}
+
 fn take_step(edit list: PinList<Int>, edit model: Model, step: Step) {
   match step {
     :push => {
@@ -109,6 +143,15 @@ fn take_step(edit list: PinList<Int>, edit model: Model, step: Step) {
       list.move_free(from, to)
       item = model.free.remove(from)
       model.free.insert(to, item)
+    }
+    :drop(number) => {
+      item = model.new_item()
+      position = Int(number) % (model.size() + 3) - 1
+      expect landing(() => list.drop(position, item)) == landing(() => model.drop(position, item))
+    }
+    :drag(first, second) => {
+      (from, to) = (Int(first) % (model.size() + 2) - 1, Int(second) % (model.size() + 2) - 1)
+      expect landing(() => list.drag(from, to)) == landing(() => model.drag(from, to))
     }
     :remove(number) => if model.pick(number) is some(item) {
       expect list.remove(model.slot(item)) == item
@@ -243,4 +286,18 @@ test "repinning gives the model's reports, from any place to any other" {
   }
 
   expect_agreement([setup, [:pin(u8(each(0..4)), second)]])
+}
+
+// Pins from opposite ends meet, part and return as a drop makes the list longer.
+test "a drop at any position, and then drags, agree with the model wherever two pins are" {
+  first = Request { is_from_back: each(false, true), offset: each(0..4), priority: 0 }
+  second = Request { is_from_back: each(false, true), offset: each(0..4), priority: 0 }
+  free_count = each(0..3)
+  var drags = List<Step>()
+  for from in 0..free_count + 5 {
+    for to in 0..free_count + 5 { drags.push(:drag(u8(from), u8(to))) }
+  }
+
+  setup: List<Step> = [:add_pinned(first), :add_pinned(second), :refill(free_count)]
+  expect_agreement([setup, [:drop(u8(each(0..free_count + 5)))], drags])
 }
