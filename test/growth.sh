@@ -52,5 +52,7 @@ last='list.free_items.size - 1'
 check 16 "_ = list.remove(:free($last)); list.push_free(0)"
 check 16 "_ = list.remove(:free($last)); list.insert_free(list.free_items.size, 0)"
 check 16 "list.move_free($last, $last - 1)"
+check 16 "_ = list.remove(:free($last)); list.drop(list.size(), 0)"
+check 16 'list.drag(list.size() - 1, list.size() - 2)'
 check 16 "list.unpin(list.pin_free($last, :back(0)))"
 check 16 'list.replace_free(list.replace_free([]))'

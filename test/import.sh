@@ -65,6 +65,7 @@ fn main() {
 
   Console.print("{list.size()} items, {list.pins().size} pinned, {list.displaced().size} displaced")
   Console.print(PinList<Text>.new(["x", "y"]).list().join(" "))
+  Console.print("{list.drop(2, Track { title: "d", rating: 4.0 })} {list.drag(2, 4)}")
   _ = list.remove(:pinned(opener))
   Log.line("{calls} calls, and {list.take_reports().size} reports")
 }
@@ -80,6 +81,7 @@ c
 true
 4 items, 1 pinned, 0 displaced
 x y
+1 3
 END
 
 # Likewise for a keyed list, with keys that can't be printed.
@@ -145,6 +147,7 @@ fn main() {
   Console.print("{list.size()} items, {list.pins().size} pinned, {list.displaced().size} displaced")
   Console.print("{list.free_items().size} free, {keys.added.size} added, {list.has_key(code("c"))}")
   Console.print("{KeyedList<Int, Text>.empty().list().size}")
+  Console.print("{list.drop(2, code("f"), Track { rating: 7.0 })} {list.drag(2, 3)}")
   _ = (list.remove(:pinned(opener)), list.remove_key(code("a")))
   Log.line("{calls} calls, and {list.take_reports().size} reports")
 }
@@ -162,4 +165,5 @@ true
 3 items, 1 pinned, 0 displaced
 2 free, 2 added, false
 0
+1 2
 END

@@ -1,5 +1,6 @@
 #!/bin/sh
-# Refreshes a list of a million items and a thousand pins, in an optimized build.
+# Refreshes a list of a million items and a thousand pins, in an optimized build. Then drops an item
+# at its top, and drags that to the end.
 set -eu
 
 package=$PWD
@@ -30,6 +31,10 @@ fn main() {
   Console.print("added: {keys.added == List.filled_by(500, index => 1_000_000 + index)}")
   Console.print("removed: {keys.removed == List.filled_by(250, index => 2 * index + 1)}")
   Console.print("{keys.skipped.size} skipped")
+
+  Console.print("dropped at index {list.drop(1, -1, 0)}")
+  Console.print("dragged to index {list.drag(1, list.size() - 1)}")
+  Console.print("last: {list.position_of_key(-1) == list.size() - 1}")
 }
 END
 
@@ -42,4 +47,7 @@ start: true
 added: true
 removed: true
 0 skipped
+dropped at index 0
+dragged to index 999500
+last: true
 END
