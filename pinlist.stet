@@ -286,6 +286,20 @@ pub fn PinList.move_free(edit self, from: Int, to: Int) fails Problem {
 // Adds a free item so that it's displayed at this position, which may be the list's size, and
 // returns its index. It fails if a pin would hold that position once the list is one item longer.
 pub fn PinList.drop(edit self, position: Int, take item: T) -> ignorable Int fails PositionProblem {
+  claim never panics
+  claim if not 0 <= position <= (old self).size() { fails :no_such_position(position) }
+  claim if fails { identical(self, old self) }
+  claim if succeeds {
+    @slot_at(position) == :free(result) and identical(@at(position), some(old item))
+  }
+
+  // The other free items keep their order.
+  claim if succeeds {
+    identical(@free_items, inserted(old @free_items, result, old item))
+  }
+
+  claim identical(@pinned, old @pinned)
+
   if not 0 <= position <= @size() { fail :no_such_position(position) }
 
   // Pins can move as the list grows, so only the new layout says which positions will be open.
@@ -304,6 +318,27 @@ pub fn PinList.drop(edit self, position: Int, take item: T) -> ignorable Int fai
 // Moves the free item that's displayed at position `from`, so that it's displayed at `to`, and
 // returns its index. It fails if a pin holds either position.
 pub fn PinList.drag(edit self, from: Int, to: Int) -> ignorable Int fails PositionProblem {
+  claim never panics
+  claim match ((old self).slot_at(from), (old self).slot_at(to)) {
+    (none, _) => fails :no_such_position(from)
+    (_, none) => fails :no_such_position(to)
+    (some(:pinned(id)), _) => fails :item_pinned(id)
+    (_, some(:pinned(id))) => fails :position_held(to, id)
+    else => succeeds
+  }
+
+  claim if fails or from == to { identical(self, old self) }
+  claim if succeeds {
+    @slot_at(to) == :free(result) and identical(@at(to), (old self).at(from))
+  }
+
+  // The other free items keep their order, and no pin moves.
+  claim if succeeds and (old self).slot_at(from) is some(:free(index)) {
+    identical(@free_items.without(result), (old @free_items).without(index))
+  }
+
+  claim identical(@pinned, old @pinned) and identical(@layout, old @layout)
+
   source = @slot_at(from) else fail :no_such_position(from)
   target = @slot_at(to) else fail :no_such_position(to)
   match (source, target) {

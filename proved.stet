@@ -114,11 +114,32 @@ pub fn write_position(edit list: PinList<Text>, position: Int, text: Text) {
   if edit list.at(position) is some(item) { item = text }
 }
 
+// A drop that's in range is refused only if a pin would be there, however the item was added.
+pub fn only_a_pin_refuses_a_drop(
+  edit list: PinList<Text>,
+  position: Int,
+  index: Int,
+  item: Text,
+) -> Bool {
+  require 0 <= position <= list.size() and 0 <= index <= list.free_items.size
+  claim succeeds and result
+
+  var longer = copy list
+  longer.insert_free(index, item)
+  landed = list.drop(position, item) catch problem {
+    return longer.slot_at(position) is some(:pinned(id)) and problem == :position_held(position, id)
+  }
+
+  longer.slot_at(position) == :free(landed)
+}
+
 // Every way that a user can change a list.
 pub type Change =
   | push(Text)
   | insert(Int, Text)
   | move(Int, Int)
+  | drop(Int, Text)
+  | drag(Int, Int)
   | tidy
   | replace(List<Text>)
   | remove(Slot)
@@ -225,6 +246,8 @@ fn apply(edit list: PinList<Text>, change: Change) -> PinId? {
     :push(item) => list.push_free(item)
     :insert(index, item) => list.insert_free(index, item)
     :move(from, to) => list.move_free(from, to)
+    :drop(position, item) => list.drop(position, item)
+    :drag(from, to) => list.drag(from, to)
     :tidy => tidy(edit list)
     :replace(items) => list.replace_free(items)
     :remove(slot) => _ = list.remove(slot)
