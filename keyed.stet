@@ -182,6 +182,27 @@ pub fn KeyedList.move_free(edit self, from: Int, to: Int) fails Problem {
 // would hold.
 pub fn KeyedList.drop(edit self, position: Int, take key: K, take item: T) -> ignorable Int
     fails PositionProblem | KeyProblem<K> {
+  claim never panics
+  claim if not 0 <= position <= (old self).size() {
+    fails PositionProblem.no_such_position(position)
+  } else if (old self).has_key(old key) {
+    fails :duplicate_key(named) and named == old key
+  }
+
+  claim if fails { identical(self, old self) }
+  claim if succeeds {
+    @slot_at(position) == :free(result) and @position_of_key(old key) == position
+  }
+
+  claim if succeeds { identical(@at(position), some(old item)) }
+
+  // The other free items keep their order.
+  claim if succeeds {
+    identical(@free_items().without(result), (old self).free_items())
+  }
+
+  claim identical(@entries.pinned, old @entries.pinned)
+
   if not 0 <= position <= @size() { fail PositionProblem.no_such_position(position) }
   if @has_key(key) { fail KeyProblem<K>.duplicate_key(key) }
 
@@ -192,6 +213,23 @@ pub fn KeyedList.drop(edit self, position: Int, take key: K, take item: T) -> ig
 }
 
 pub fn KeyedList.drag(edit self, from: Int, to: Int) -> ignorable Int fails PositionProblem {
+  claim never panics
+  claim succeeds
+    == ((old self).slot_at(from) is some(:free(_)) and (old self).slot_at(to) is some(:free(_)))
+  claim if fails or from == to { identical(self, old self) }
+  claim if succeeds {
+    @slot_at(to) == :free(result) and @key_at(to) == (old self).key_at(from)
+  }
+
+  claim if succeeds { identical(@at(to), (old self).at(from)) }
+
+  // The other free items keep their order.
+  claim if succeeds and (old self).slot_at(from) is some(:free(index)) {
+    identical(@free_items().without(result), (old self).free_items().without(index))
+  }
+
+  claim identical(@entries.pinned, old @entries.pinned)
+
   @entries.drag(from, to)
 }
 

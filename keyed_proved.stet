@@ -95,11 +95,27 @@ pub proof fn marks_belong_to_pins(page: Page, key: Text) {
   claim (page.mark_of(key) is not none) == (page.slot_of(key) is some(:pinned(_)))
 }
 
+// A drop that's in range, with a new key, is refused only if a pin would be there.
+pub fn only_a_pin_refuses_a_new_key(edit page: Page, position: Int, key: Text, item: Int) -> Bool {
+  require 0 <= position <= page.size() and not page.has_key(key)
+  claim succeeds and result
+
+  var longer = copy page
+  longer.push_free(key, item)
+  landed = page.drop(position, key, item) catch _ {
+    return longer.slot_at(position) is some(:pinned(_))
+  }
+
+  longer.slot_at(position) == :free(landed)
+}
+
 // Every way that a user can change a keyed list.
 pub type Change =
   | push(Text, Int)
   | insert(Int, Text, Int)
   | move(Int, Int)
+  | drop(Int, Text, Int)
+  | drag(Int, Int)
   | retain
   | sort_by
   | sort_with
@@ -129,6 +145,8 @@ pub fn apply(edit page: Page, change: Change) {
     :push(key, item) => page.push_free(key, item)
     :insert(index, key, item) => page.insert_free(index, key, item)
     :move(from, to) => page.move_free(from, to)
+    :drop(position, key, item) => page.drop(position, key, item)
+    :drag(from, to) => page.drag(from, to)
     :retain => page.retain_free(story => story.item > 0)
     :sort_by => page.sort_free_by(story => story.item)
     :sort_with => page.sort_free_with((a, b) => a.item > b.item)
