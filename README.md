@@ -54,7 +54,8 @@ it for one of its own pins.
 | To | Call |
 |-|-|
 | Read | `size()`, `at(position)`, `get(slot)`, `has(slot)`, `each(visit)`, `list()`, `free_items` |
-| Translate | `slot_at(position)`, `position_of(slot)`, and `free_before(position)` for the index at which to insert something that's dropped there |
+| Translate | `slot_at(position)`, `position_of(slot)`, and `free_before(position)` for the number of free items that are displayed before it |
+| [Drag and drop](#drag-and-drop) | `drop(position, item)`, `drag(from, to)` |
 | Edit the free items | `push_free(item)`, `insert_free(index, item)`, `move_free(from, to)`, `sort_free_by(key)`, `sort_free_with(before)`, `retain_free(keep)`, `replace_free(items)` |
 | Pin | `add_pinned(item, place, priority = 0)`, `pin_free(index, place, priority = 0)`, `repin(id, place, priority)`, `unpin(id)` |
 | Remove any item | `remove(slot)` |
@@ -69,6 +70,30 @@ hear of every move, or after several for their net effect.
 
 A lookup or a removal returns none for what isn't there. Any other edit fails with a `Problem` if
 it's given a bad index or id, and then changes nothing.
+
+## Drag and drop
+
+`drop` adds a free item, and `drag` moves one, by displayed position. Each takes the position that the
+item is to have afterward, and returns its index. Reports treat each as one edit.
+
+```stet
+var page = PinList<Text>.new(["a", "b", "c"])
+page.add_pinned("P", :front(1))
+page.add_pinned("X", :back(0))  // a P b c X
+page.drop(3, "n")  // a P b n c X, and returns 2
+page.drag(4, 0)  // c P a b n X, and returns 0
+```
+
+Each fails with the first `PositionProblem` here that applies, and then changes nothing.
+
+| Failure | When |
+|-|-|
+| `:no_such_position(position)` | A position is outside the list, though a drop's may be the list's size. If both of a drag's are, it names `from` |
+| `:item_pinned(id)` | The item that's dragged is pinned |
+| `:position_held(position, id)` | A pin would be displayed at the position that's asked for, even a displaced one |
+
+A drop makes the list longer, which can move pins, and what counts is where they'd be afterward. So
+on the page above, a drop at `size()` fails, and one at X's present position goes just before X.
 
 ## Keys and feeds
 
@@ -97,6 +122,7 @@ It has all the calls above, by the same rules, with these differences:
   the item, so changing it can't change its key.
 - `new`, `replace_free` and the calls that add an item fail with `:duplicate_key(key)` at the first key
   that clashes with an earlier one, or with one that stays. `empty()` is a `new()` that can't fail.
+  `drop` checks the key after the position's range, and before whether a pin would hold the position.
 - Each pin has a **mark**, `:kept` or `:feed_bound`, and each call that pins or repins takes a `mark`
   last. If you leave it out, a new pin is kept, and a repin leaves the mark alone.
 
@@ -132,6 +158,8 @@ out again, without looking at the free items. In a list of a million items, that
 for 10 pins, up to 0.25 ms for 1,000 and 1 to 16 ms for 10,000. At worst it's O(p²), as it is for pins
 that run backward from the end. So load many items with `new` or `replace_free`, and not one at a
 time. Pins can only be added singly, which took under 0.1 s for 1,000, and 3 to 50 s for 10,000.
+A drop lays out the pins once, even if one of them then refuses it. A drag never does, but like
+`move_free` it's a removal and an insertion, so it took up to 1 ms for a million items.
 
 In a keyed list, `has_key`, `mark_of`, `set_mark` and the check for a clash are hash lookups. The other
 calls by key search the pins for a pinned item, and the free items for a free one. `retain_free` hashes
@@ -157,8 +185,12 @@ are in [pinlist.stet](pinlist.stet).
   last called. It gives each once.
 - `slot_at` and `position_of` undo each other. `list()` and `each` give every item once, as displayed.
 - Each edit adds, moves or removes just the items that it was asked to, and writing through `get` or
-  `at` changes just that item. An edit fails only for a bad index or id, which it names, and then
+  `at` changes just that item. Apart from a drop or a drag, an edit fails only for a bad index or id,
+  which it names, and then changes nothing.
+- After a drop or a drag, the item is free, is displayed at the position that was asked for, and has
+  the index that's returned. The other free items keep their order. Dragging an item to where it is
   changes nothing.
+- A drop or a drag fails exactly as the table above says, and then changes nothing.
 - A sort loses no item. If your comparison is a valid order, as `<` is and `<=` isn't, it puts the free
   items in that order, and those that tie keep theirs.
 - A list never gives a pin's id to another pin. Once the pin has gone, its id finds nothing.
@@ -175,7 +207,10 @@ A keyed list keeps its items in a PinList, which lays them out. Its own rules ar
 - A key that stays in the list finds the same contents, unless you write to the item, replace the free
   items or refresh. Writing through `find` changes just that item, and no key.
 - Making a list or replacing its free items fails exactly when keys would clash, and names the first
-  that does. Adding an item fails only for a key that's taken, or a bad index.
+  that does. Apart from a drop, adding an item fails only for a key that's taken, or a bad index.
+- After a drop or a drag, the item is free and at the position that was asked for, with its key and
+  contents, and the other free items keep their order. Each fails exactly when the table above says, or
+  when a dropped key is taken.
 - Pinning by key fails only for an unknown key, and unpinning only for that or a free item.
 - An edit that fails has changed nothing.
 - After a refresh, every story in the feed is shown exactly once, with the first contents that the
@@ -209,9 +244,11 @@ translation, a layout, a report or an edit at the end. The times under Cost were
 nothing checks the cost of a sort, `retain_free`, `list`, `each` or an edit in the middle.
 
 In a keyed list, the keys that a refresh returns as removed are only tested. So is that the other calls
-do just what a PinList's do, such as passing on the right place and priority, and that they leave the
-right marks. [test/keyed_growth.sh](test/keyed_growth.sh) checks how the work of `has_key`, `push_free`
-and `refresh` grows, and [test/million.sh](test/million.sh) refreshes a million items.
+do just what a PinList's do, such as passing on the right place and priority or naming the same pin or
+position in a failure, and that they leave the right marks.
+[test/keyed_growth.sh](test/keyed_growth.sh) checks how the work of `has_key`, `push_free`, `refresh`
+and a drop or a drag at the end grows. [test/million.sh](test/million.sh) refreshes a million items,
+and drops and drags among them.
 
 The tests also run generated edits beside a plain model that fills in the whole page each time, and
 keyed ones beside a PinList whose keys are kept by hand. [test/import.sh](test/import.sh) releases
