@@ -169,8 +169,10 @@ and 0.3 s with Text keys and 3,000.
 
 ## What's proved
 
-These hold after any edits. The rules are in [proved.stet](proved.stet), and each edit's own claims
-are in [pinlist.stet](pinlist.stet).
+### A plain list
+
+These hold after any edits to a PinList. The rules are in [proved.stet](proved.stet), and each edit's
+own claims are in [pinlist.stet](pinlist.stet).
 
 - Every item is displayed at exactly one position, and no position is empty.
 - The free items are displayed in their own order, and pinning, repinning or unpinning one item
@@ -180,9 +182,9 @@ are in [pinlist.stet](pinlist.stet).
 - Every position that's nearer to a displaced pin's place is held by a stronger pin, or by one that's
   in its own place.
 - `displaced()` lists exactly the pins that are out of their places, each with a true reason.
-- `take_reports()` returns exactly the pins that have been displaced, have returned, or are displaced
-  from another place, for another reason or at another distance from their own end, since it was
-  last called. It gives each once.
+- `take_reports()` returns exactly the pins that stand differently than at its last call, once each.
+  Such a pin is newly displaced, or back in its place, or still displaced with a new place, reason or
+  distance from its own end. A pin that left and came back in between isn't reported.
 - `slot_at` and `position_of` undo each other. `list()` and `each` give every item once, as displayed.
 - Each edit adds, moves or removes just the items that it was asked to, and writing through `get` or
   `at` changes just that item. Apart from a drop or a drag, an edit fails only for a bad index or id,
@@ -190,7 +192,7 @@ are in [pinlist.stet](pinlist.stet).
 - After a drop or a drag, the item is free, is displayed at the position that was asked for, and has
   the index that's returned. The other free items keep their order. Dragging an item to where it is
   changes nothing.
-- A drop or a drag fails exactly as the table above says, and then changes nothing.
+- A drop or a drag fails exactly as [its table](#drag-and-drop) says, and then changes nothing.
 - A sort loses no item. If your comparison is a valid order, as `<` is and `<=` isn't, it puts the free
   items in that order, and those that tie keep theirs.
 - A list never gives a pin's id to another pin. Once the pin has gone, its id finds nothing.
@@ -200,8 +202,13 @@ are in [pinlist.stet](pinlist.stet).
   adding a pin to a list that has already given out 2^63 - 1 ids.
 - No edit or lookup loops forever.
 
-A keyed list keeps its items in a PinList, which lays them out. Its own rules are in
-[keyed_proved.stet](keyed_proved.stet) and [keyed.stet](keyed.stet).
+### A keyed list
+
+A keyed list keeps its items in a PinList, and follows the rules above. But that's only tested, apart
+from what's listed here. For example, it isn't proved that a keyed sort loses no item, that its
+`list()` and reports are right, or that it never reuses a pin's id.
+
+These rules are in [keyed_proved.stet](keyed_proved.stet) and [keyed.stet](keyed.stet).
 
 - No two items share a key, and each item's key finds that item, its slot and its position.
 - A key that stays in the list finds the same contents, unless you write to the item, replace the free
@@ -209,17 +216,17 @@ A keyed list keeps its items in a PinList, which lays them out. Its own rules ar
 - Making a list or replacing its free items fails exactly when keys would clash, and names the first
   that does. Apart from a drop, adding an item fails only for a key that's taken, or a bad index.
 - After a drop or a drag, the item is free and at the position that was asked for, with its key and
-  contents, and the other free items keep their order. Each fails exactly when the table above says, or
+  contents, and the other free items keep their order. Each fails exactly when a plain list's would, or
   when a dropped key is taken.
 - Pinning by key fails only for an unknown key, and unpinning only for that or a free item.
 - An edit that fails has changed nothing.
 - After a refresh, every story in the feed is shown exactly once, with the first contents that the
   feed gave it. So is each kept pin, and nothing else is. The free items are in the feed's order.
-- A pin that stays through a refresh has the same id, place, priority, mark and order among the other
-  pins, and the list remembers what it last reported of it.
+- A pin that stays through a refresh keeps its id, place, priority, mark and strength, and the record
+  of what was last reported about it.
 - A refresh lays out the pins once, and returns the right keys as added and skipped, in order.
-- Repeating a refresh at once changes no item, pin, position or mark, nor what was last reported of a
-  pin, which is all that a report depends on.
+- Repeating a refresh at once changes no item, pin, position or mark, and gives no pin anything new
+  to report.
 - No edit or lookup panics or loops forever, apart from running out of ids.
 
 ### Where the proofs stop
@@ -243,9 +250,9 @@ grows with the logarithm of the pins. It also checks that the list's length does
 translation, a layout, a report or an edit at the end. The times under Cost were measured by hand, and
 nothing checks the cost of a sort, `retain_free`, `list`, `each` or an edit in the middle.
 
-In a keyed list, the keys that a refresh returns as removed are only tested. So is that the other calls
-do just what a PinList's do, such as passing on the right place and priority or naming the same pin or
-position in a failure, and that they leave the right marks.
+In a keyed list, these are only tested too: the keys that a refresh returns as removed, that a pin gets
+the place and priority that you gave, which pin or position a failure names, and the marks that edits
+leave.
 [test/keyed_growth.sh](test/keyed_growth.sh) checks how the work of `has_key`, `push_free`, `refresh`
 and a drop or a drag at the end grows. [test/million.sh](test/million.sh) refreshes a million items,
 and drops and drags among them.
