@@ -29,3 +29,38 @@ README.md or NOTES.md allows each of these, but each could hurt a user.
    `refresh` or `at` does the same job for a million in under a second.
 4. **A negative place panics in the caller,** as `:front(n - 1)` does when n is 0. A negative index or
    position is just a failure.
+
+## 2027-01-08, a second review, at bcb3f83
+
+**No bug was found.** This one looked where the first didn't, again from separate projects.
+
+- README.md's three examples, released as programs, and the demo. `stet prove deps` passes for a user.
+- 30,000 random keyed calls, built natively, for JavaScript and for Python, with keys past 2^32 and
+  places past 2^53. All three printed the same answers, failures, pages and reports.
+- Arguments taken from the list that's being edited, closures that keep state, edits to a copy, lists
+  inside a keyed list, ids as a Map's keys, and 20 tasks that share one list.
+- Items that can't be copied and have a cleanup, through a refresh and refused edits. Each was cleaned
+  up exactly once.
+- Items of 1 MB, which were read and edited as fast as those of 10 bytes. Adding and removing three
+  million keys, in a list of 100, didn't slow it down.
+
+### For the owner to decide
+The written rules allow each of these, but each could hurt a user. The four above still stand.
+
+5. **A refused edit destroys the item that it was given.** Remove a story from one list, and drop it
+   at the bottom of another whose last place is pinned. The drop fails, and the story is in neither.
+   For a `unique` item the caller can't keep a copy, and no call says whether a drop would succeed.
+   Likewise, a keyed `replace_free` that fails for one key destroys all the items that it was given.
+6. **A short page reverses pins that never collided.** Pin PART1, PART2 and PART3 fourth, fifth and
+   sixth, in that order, after a b c. Removing a gives b c PART3 PART1 PART2, and then removing b gives
+   c PART3 PART2 PART1. Pinned tenth to twelfth, they show as a b c PART3 PART2 PART1, though none is
+   then in its own place. Each move is reported.
+7. **A strong pin that loses its place can land below much weaker ones.** Pin TOP and URGENT first,
+   with priorities 10 and 9, and four ads second to fifth, with priority 0. URGENT is shown sixth.
+8. **One empty feed removes every feed-bound pin for good.** Pin a first as feed-bound, refresh with
+   nothing, as after a failed fetch, and then with b a. The page is b a, with no pin and no report.
+   A story that an editor dropped in by hand also goes at the next refresh, unless the feed has it.
+9. **A page that's rebuilt from `pins()` can swap its ids.** The package has no call to save a list,
+   so that's how a caller would restore one. Pin AD, and then LEAD with a higher priority. Add both to
+   a new list in the order of `pins()`. The page looks the same, but AD's old id finds LEAD. This is
+   another way into item 1.
