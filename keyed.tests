@@ -310,3 +310,26 @@ test "keyed items needn't be copyable" {
   list.refresh([Entry((1, true), Ticket { number: 2 }), Entry((1, false), Ticket { number: 3 })])
   expect list.at(0)?.number == 3 and list.find((1, true))?.number == 2
 }
+
+// Each word is a key, and the tickets are numbered from 0.
+fn tickets(keys: Str) -> List<Entry<Text, Ticket>> {
+  words = keys.words().list()
+  List.filled_by(words.size, number => Entry<Text, Ticket> {
+    key: words[number],
+    item: Ticket { number },
+  })
+}
+
+// Replaces the free items with a batch, and returns whichever items are left over.
+fn exchange(
+  edit list: KeyedList<Text, Ticket>,
+  take batch: List<Entry<Text, Ticket>>,
+) -> List<Entry<Text, Ticket>> {
+  list.replace_free(batch) catch _ { [] }
+}
+
+test "the caller still has a batch whose keys clash" {
+  var list = KeyedList.new(tickets("a b"))
+  expect exchange(edit list, tickets("c d c")).map(entry => entry.key) == ["c", "d", "c"]
+  expect exchange(edit list, tickets("c d")).map(entry => entry.key) == ["a", "b"]
+}

@@ -432,3 +432,23 @@ test "items needn't be copyable" {
   list.each((_, _, ticket) => numbers.push(ticket.number))
   expect numbers == [1, 2, 3]
 }
+
+fn tickets(numbers: [Int]) -> PinList<Ticket> {
+  PinList.new(numbers.map(number => Ticket { number }))
+}
+
+// Moves one list's first item to a position in another, unless it would be refused there.
+fn move_over(edit from: PinList<Ticket>, edit to: PinList<Ticket>, position: Int) {
+  if not 0 <= position <= to.size() or to.slot_at(position) is some(:pinned(_)) { return }
+  ticket = from.remove(:free(0)) else return
+  _ = to.drop(position, ticket) catch _ {}
+}
+
+test "an item stays in its own list if another would refuse it" {
+  var from = tickets([7]), to = tickets([1, 2])
+  to.add_pinned(Ticket { number: 9 }, :back(0))
+  move_over(edit from, edit to, 3)
+  expect from.at(0)?.number == 7 and to.size() == 3
+  move_over(edit from, edit to, 2)
+  expect from.size() == 0 and to.at(2)?.number == 7
+}
