@@ -109,6 +109,29 @@ pub fn only_a_pin_refuses_a_new_key(edit page: Page, position: Int, key: Text, i
   longer.slot_at(position) == :free(landed)
 }
 
+// A caller who asks first can tell whether any edit that takes items would refuse them.
+pub fn no_item_is_refused_without_warning(edit page: Page, change: Change) -> Bool {
+  claim result
+
+  is_expected = would_accept(page, change) else return true
+  apply(edit page, change) catch _ { return not is_expected }
+  is_expected
+}
+
+// It's none for a change that takes no item.
+fn would_accept(page: Page, change: Change) -> Bool? {
+  match change {
+    :push(key, _) | :add_pinned(key, _, _, _, _) => not page.has_key(key)
+    :insert(index, key, _) => 0 <= index <= page.free_items().size and not page.has_key(key)
+    :drop(position, key, _) => 0 <= position <= page.size()
+      and not page.has_key(key)
+      and page.slot_at(position) is not some(:pinned(_))
+    :replace(stories) => stories.all(story => page.mark_of(story.key) is none)
+    :refresh(_) => true
+    else => none
+  }
+}
+
 // Every way that a user can change a keyed list.
 pub type Change =
   | push(Text, Int)

@@ -133,6 +133,24 @@ pub fn only_a_pin_refuses_a_drop(
   longer.slot_at(position) == :free(landed)
 }
 
+// A caller who asks first never loses an item between two lists.
+pub fn a_moved_item_is_never_lost(
+  edit from: PinList<Text>,
+  edit to: PinList<Text>,
+  slot: Slot,
+  position: Int,
+) -> Bool {
+  require from.has(slot)
+  claim succeeds
+  claim if succeeds and result { to.at(position) == (old from).get(slot) }
+  claim if succeeds and not result { identical(from, old from) and identical(to, old to) }
+
+  if not 0 <= position <= to.size() or to.slot_at(position) is some(:pinned(_)) { return false }
+  item = from.remove(slot) else return false
+  to.drop(position, item)
+  true
+}
+
 // Every way that a user can change a list.
 pub type Change =
   | push(Text)
