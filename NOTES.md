@@ -24,6 +24,7 @@
 13. After a drop or a drag succeeds, the item is shown at the position that was asked for.
 14. Neither a drop nor a drag changes the order of the other free items.
 15. A drop or a drag that fails changes nothing.
+16. Asking first gives exactly the answer that the edit then gives, and changes nothing.
 
 ## Other rules
 - A displaced pin never takes another pin's own place, even a weaker one's.
@@ -55,6 +56,12 @@
 - Each fails for the first of these that applies: a position out of range, named as a position (a
   drag's first before its second); a dragged item that's pinned, named by its pin, or a dropped key
   that's taken; and a position that a pin would hold.
+
+### Asking first
+- A refused edit doesn't hand back the items that it was given. So a caller can ask first about a
+  drop, or about replacing a keyed list's free items, and give up no item.
+- Asking uses up no report. It works on a list that the caller may only read, and with items that
+  can't be copied. Asking about a drop doesn't look through the free items.
 
 ### Keys
 - A keyed list does all that a plain one does, by the same rules.

@@ -56,6 +56,7 @@ it for one of its own pins.
 | Read | `size()`, `at(position)`, `get(slot)`, `has(slot)`, `each(visit)`, `list()`, `free_items` |
 | Translate | `slot_at(position)`, `position_of(slot)`, and `free_before(position)` for the number of free items that are displayed before it |
 | [Drag and drop](#drag-and-drop) | `drop(position, item)`, `drag(from, to)` |
+| [Ask first](#asking-first) | `check_drop(position)` |
 | Edit the free items | `push_free(item)`, `insert_free(index, item)`, `move_free(from, to)`, `sort_free_by(key)`, `sort_free_with(before)`, `retain_free(keep)`, `replace_free(items)` |
 | Pin | `add_pinned(item, place, priority = 0)`, `pin_free(index, place, priority = 0)`, `repin(id, place, priority)`, `unpin(id)` |
 | Remove any item | `remove(slot)` |
@@ -95,6 +96,33 @@ Each fails with the first `PositionProblem` here that applies, and then changes 
 A drop makes the list longer, which can move pins, and what counts is where they'd be afterward. So
 on the page above, a drop at `size()` fails, and one at X's present position goes just before X.
 
+## Asking first
+
+**A refused edit doesn't hand back what it was given.** If you have no spare, as with an item that
+can't be copied, ask before you give it up. `check_drop` takes no item, and returns the index that
+`drop` would, or fails just as `drop` would.
+
+```stet
+// If the drop would be refused, this fails while the story is still on its own page.
+fn move_story(edit from: PinList<Story>, slot: Slot, edit to: PinList<Story>, position: Int) {
+  to.check_drop(position)
+  story = from.remove(slot) else return
+  to.drop(position, story)
+}
+```
+
+Asking only reads the list, and uses up no report. The answer holds until that list is next edited, so
+to move an item within one list, use `drag`.
+
+| Before | Ask |
+|-|-|
+| `drop(position, item)` | `check_drop(position)` |
+| `insert_free(index, …)` | Whether the index is from 0 up to the number of free items |
+| A [keyed](#keys-and-feeds) `drop(position, key, item)` | `check_drop(position, key)` |
+| A keyed `replace_free(entries)` | `check_replace_free(entries)`, which only borrows them, and fails just as the edit would |
+| `KeyedList.new(entries)` | `check_replace_free(entries)`, of an empty list |
+| A keyed `push_free`, `insert_free` or `add_pinned` | `has_key(key)` |
+
 ## Keys and feeds
 
 In a `KeyedList`, every item has a key of its own, such as a Text or an Int.
@@ -132,6 +160,7 @@ It has all the calls above, by the same rules, with these differences:
 | Look up a key | `has_key(key)`, `find(key)` for the item, `slot_of(key)`, `position_of_key(key)` |
 | Edit by key | `remove_key(key)`, `pin_key(key, place, priority, mark)`, `unpin_key(key)` |
 | Read or change a mark | `mark_of(key)`, `set_mark(key, mark)` |
+| [Ask first](#asking-first) | `check_drop(position, key)`, `check_replace_free(entries)` |
 | Refill the list | `refresh(feed)` |
 
 `pin_key` repins an item that's already pinned. If you leave out the priority, a new pin's is 0, and a
@@ -158,14 +187,15 @@ out again, without looking at the free items. In a list of a million items, that
 for 10 pins, up to 0.25 ms for 1,000 and 1 to 16 ms for 10,000. At worst it's O(p²), as it is for pins
 that run backward from the end. So load many items with `new` or `replace_free`, and not one at a
 time. Pins can only be added singly, which took under 0.1 s for 1,000, and 3 to 50 s for 10,000.
-A drop lays out the pins once, even if one of them then refuses it. A drag never does, but like
-`move_free` it's a removal and an insertion, so it took up to 1 ms for a million items.
+A drop lays out the pins once, even if one of them then refuses it, and so does `check_drop`. A drag
+never does, but like `move_free` it's a removal and an insertion, so it took up to 1 ms for a million
+items.
 
 In a keyed list, `has_key`, `mark_of`, `set_mark` and the check for a clash are hash lookups. The other
 calls by key search the pins for a pinned item, and the free items for a free one. `retain_free` hashes
-the remaining keys again. A refresh lays out the pins once, and otherwise takes time roughly in
-proportion to the list and the feed. For a million items, that was 0.1 s with Int keys and 1,000 pins,
-and 0.3 s with Text keys and 3,000.
+the remaining keys again, and `check_replace_free` hashes the batch's. A refresh lays out the pins
+once, and otherwise takes time roughly in proportion to the list and the feed. For a million items,
+that was 0.1 s with Int keys and 1,000 pins, and 0.3 s with Text keys and 3,000.
 
 ## What's proved
 
@@ -193,6 +223,8 @@ own claims are in [pinlist.stet](pinlist.stet).
   the index that's returned. The other free items keep their order. Dragging an item to where it is
   changes nothing.
 - A drop or a drag fails exactly as [its table](#drag-and-drop) says, and then changes nothing.
+- `check_drop` gives the index that the drop then returns, or the very same failure, so an item that's
+  moved as [shown above](#asking-first) is never lost. The compiler checks that it only reads the list.
 - A sort loses no item. If your comparison is a valid order, as `<` is and `<=` isn't, it puts the free
   items in that order, and those that tie keep theirs.
 - A list never gives a pin's id to another pin. Once the pin has gone, its id finds nothing.
@@ -218,6 +250,8 @@ These rules are in [keyed_proved.stet](keyed_proved.stet) and [keyed.stet](keyed
 - After a drop or a drag, the item is free and at the position that was asked for, with its key and
   contents, and the other free items keep their order. Each fails exactly when a plain list's would, or
   when a dropped key is taken.
+- `check_drop` and `check_replace_free` give the answer that the edit then gives, or the very same
+  failure. The other [ways to ask first](#asking-first) say rightly whether an edit will be refused.
 - Pinning by key fails only for an unknown key, and unpinning only for that or a free item.
 - An edit that fails has changed nothing.
 - After a refresh, every story in the feed is shown exactly once, with the first contents that the
@@ -247,15 +281,15 @@ the rules that `each` stops at its first failure, and that `retain_free` asks ab
 
 The cost is only tested too. [test/growth.sh](test/growth.sh) checks that the work of a translation
 grows with the logarithm of the pins. It also checks that the list's length doesn't matter to a
-translation, a layout, a report or an edit at the end. The times under Cost were measured by hand, and
-nothing checks the cost of a sort, `retain_free`, `list`, `each` or an edit in the middle.
+translation, a layout, a report, `check_drop` or an edit at the end. The times under Cost were measured
+by hand, and nothing checks the cost of a sort, `retain_free`, `list`, `each` or an edit in the middle.
 
 In a keyed list, these are only tested too: the keys that a refresh returns as removed, that a pin gets
 the place and priority that you gave, which pin or position a failure names, and the marks that edits
 leave.
-[test/keyed_growth.sh](test/keyed_growth.sh) checks how the work of `has_key`, `push_free`, `refresh`
-and a drop or a drag at the end grows. [test/million.sh](test/million.sh) refreshes a million items,
-and drops and drags among them.
+[test/keyed_growth.sh](test/keyed_growth.sh) checks how the work of `has_key`, `push_free`, `refresh`,
+`check_drop` and a drop or a drag at the end grows. [test/million.sh](test/million.sh) refreshes a
+million items, and drops and drags among them.
 
 The tests also run generated edits beside a plain model that fills in the whole page each time, and
 keyed ones beside a PinList whose keys are kept by hand. [test/import.sh](test/import.sh) releases

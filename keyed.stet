@@ -203,13 +203,27 @@ pub fn KeyedList.drop(edit self, position: Int, take key: K, take item: T) -> ig
 
   claim identical(@entries.pinned, old @entries.pinned)
 
-  if not 0 <= position <= @size() { fail PositionProblem.no_such_position(position) }
-  if @has_key(key) { fail KeyProblem<K>.duplicate_key(key) }
+  @check_range_and_key(position, key)
 
   // A pin may still refuse the drop, so the key is only recorded afterward.
   index = @entries.drop(position, Entry { key, item })
   @free_keys.put(key)
   index
+}
+
+// Returns the index that `drop` would, or fails just as it would, without being given an item.
+pub fn KeyedList.check_drop(self, position: Int, key: K) -> ignorable Int
+    fails PositionProblem | KeyProblem<K> {
+  claim never panics
+
+  @check_range_and_key(position, key)
+  @entries.check_drop(position)
+}
+
+fn KeyedList.check_range_and_key(self, position: Int, key: K)
+    fails PositionProblem | KeyProblem<K> {
+  if not 0 <= position <= @size() { fail PositionProblem.no_such_position(position) }
+  if @has_key(key) { fail KeyProblem<K>.duplicate_key(key) }
 }
 
 pub fn KeyedList.drag(edit self, from: Int, to: Int) -> ignorable Int fails PositionProblem {
@@ -251,7 +265,8 @@ pub fn KeyedList.retain_free(edit self, keep: fn(Entry<K, T>) -> Bool) {
 }
 
 // Replaces all the free items at once, and returns the old ones. It fails at the first key that's
-// repeated, or that a pinned item has.
+// repeated, or that a pinned item has. The new items are then gone, so call `check_replace_free`
+// first if you can't spare them.
 pub fn KeyedList.replace_free(
   edit self,
   take entries: List<Entry<K, T>>,
@@ -267,6 +282,13 @@ pub fn KeyedList.replace_free(
 
   @free_keys = distinct_keys(entries, @marks)
   @entries.replace_free(entries)
+}
+
+// Fails just as `replace_free` would, but leaves the entries with the caller.
+pub fn KeyedList.check_replace_free(self, entries: [Entry<K, T>]) fails KeyProblem<K> {
+  claim never panics
+
+  _ = distinct_keys(entries, @marks)
 }
 
 pub fn KeyedList.remove(edit self, slot: Slot) -> Entry<K, T>? {

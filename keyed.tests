@@ -325,11 +325,55 @@ fn exchange(
   edit list: KeyedList<Text, Ticket>,
   take batch: List<Entry<Text, Ticket>>,
 ) -> List<Entry<Text, Ticket>> {
-  list.replace_free(batch) catch _ { [] }
+  list.check_replace_free(batch) catch _ { return batch }
+  list.replace_free(batch)
 }
 
 test "the caller still has a batch whose keys clash" {
   var list = KeyedList.new(tickets("a b"))
   expect exchange(edit list, tickets("c d c")).map(entry => entry.key) == ["c", "d", "c"]
   expect exchange(edit list, tickets("c d")).map(entry => entry.key) == ["a", "b"]
+}
+
+fn keys_shown(list: KeyedList<Text, Ticket>) -> Text {
+  var keys = List<Text>()
+  list.each((_, _, entry) => keys.push(entry.key))
+  keys.join(" ")
+}
+
+test "asking about a keyed drop gives its index or its failure, and needs no item" {
+  var list = KeyedList.new(tickets("a b"))
+  last = list.add_pinned("X", Ticket { number: 9 }, :back(0))
+  expect list.check_drop(3, "n") fails :position_held(3, last)
+  bad = each(Int.min_value(), -1, 4, Int.max_value())
+  expect list.check_drop(bad, "n") fails :no_such_position(bad)
+  expect list.check_drop(2, "n") == 2 and keys_shown(list) == "a b X"
+  expect list.drop(2, "n", Ticket { number: 7 }) == 2 and keys_shown(list) == "a b n X"
+}
+
+test "asking about a keyed drop goes by where the pins would be afterward" {
+  var page = page_of("a b c")
+  last = page.add_pinned("X", 0, :back(0))
+  third = page.add_pinned("Y", 0, :back(2))
+  expect shown(page) == "a b Y c X"
+  expect [0, 1, 2, 4].map(position => page.check_drop(position, "n")) == [0, 1, 2, 3]
+  expect page.check_drop(3, "n") fails :position_held(3, third)
+  expect page.check_drop(5, "n") fails :position_held(5, last)
+}
+
+test "asking names the key, position or pin that the edit would" {
+  var list = KeyedList.new(tickets("a b"))
+  first = list.add_pinned("P", Ticket { number: 9 }, :front(0))
+  expect list.check_drop(0, "a") fails :duplicate_key("a")
+  expect list.check_drop(9, "a") fails :no_such_position(9)
+  expect list.check_drop(0, "n") fails :position_held(0, first)
+  expect list.check_drop(1, "n") == 0
+  expect list.check_replace_free(tickets("c P c")) fails :duplicate_key("P")
+  expect list.check_replace_free(tickets("c d c")) fails :duplicate_key("c")
+
+  batch = tickets("c a")
+  list.check_replace_free(batch)
+  expect keys_shown(list) == "P a b" and not list.has_key("c") and not list.has_key("n")
+  _ = list.replace_free(batch)
+  expect keys_shown(list) == "P c a"
 }

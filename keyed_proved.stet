@@ -1,7 +1,7 @@
 // Like proved.stet, for the rules about keys and refreshing.
 
-import ./keyed { Entry, KeyedList, Mark, carries, contents, corrected, firsts }
-import ./pinlist { PinId, Place, Slot }
+import ./keyed { Entry, KeyProblem, KeyedList, Mark, carries, contents, corrected, firsts }
+import ./pinlist { PinId, Place, PositionProblem, Slot }
 
 pub type Story = Entry<Text, Int>
 pub type Page = KeyedList<Text, Int>
@@ -109,6 +109,52 @@ pub fn only_a_pin_refuses_a_new_key(edit page: Page, position: Int, key: Text, i
   longer.slot_at(position) == :free(landed)
 }
 
+// Asking about a drop gives the index that the drop then returns, or the very same failure.
+pub fn a_keyed_drop_does_as_it_said(edit page: Page, position: Int, key: Text, item: Int) -> Bool {
+  claim result
+
+  promised = page.check_drop(position, key) catch warning {
+    page.drop(position, key, item) catch problem {
+      return match (warning, problem) {
+        (PositionProblem(told), PositionProblem(given)) => told == given
+        (KeyProblem(told), KeyProblem(given)) => told == given
+        else => false
+      }
+    }
+
+    return false
+  }
+
+  landed = page.drop(position, key, item) catch _ { return false }
+  landed == promised
+}
+
+// Likewise for replacing the free items.
+pub fn a_replacement_does_as_it_said(edit page: Page, stories: [Story]) -> Bool {
+  claim result
+
+  page.check_replace_free(stories) catch warning {
+    page.replace_free(copy stories) catch problem { return problem == warning }
+    return false
+  }
+
+  page.replace_free(copy stories) catch _ { return false }
+  true
+}
+
+// An empty list can be asked about the items for a new one.
+pub fn a_new_list_does_as_an_empty_one_said(stories: [Story]) -> Bool {
+  claim result
+
+  Page.empty().check_replace_free(stories) catch warning {
+    _ = Page.new(copy stories) catch problem { return problem == warning }
+    return false
+  }
+
+  _ = Page.new(copy stories) catch _ { return false }
+  true
+}
+
 // A caller who asks first can tell whether any edit that takes items would refuse them.
 pub fn no_item_is_refused_without_warning(edit page: Page, change: Change) -> Bool {
   claim result
@@ -123,10 +169,14 @@ fn would_accept(page: Page, change: Change) -> Bool? {
   match change {
     :push(key, _) | :add_pinned(key, _, _, _, _) => not page.has_key(key)
     :insert(index, key, _) => 0 <= index <= page.free_items().size and not page.has_key(key)
-    :drop(position, key, _) => 0 <= position <= page.size()
-      and not page.has_key(key)
-      and page.slot_at(position) is not some(:pinned(_))
-    :replace(stories) => stories.all(story => page.mark_of(story.key) is none)
+    :drop(position, key, _) => {
+      page.check_drop(position, key) catch _ { return false }
+      true
+    }
+    :replace(stories) => {
+      page.check_replace_free(stories) catch _ { return false }
+      true
+    }
     :refresh(_) => true
     else => none
   }
@@ -220,7 +270,14 @@ proof fn find_gives_what_is_stored(page: Page, key: Text) {
 }
 
 // No call that reads the list panics or hangs.
-pub fn every_read_returns(page: Page, position: Int, slot: Slot, id: PinId, key: Text) {
+pub fn every_read_returns(
+  page: Page,
+  position: Int,
+  slot: Slot,
+  id: PinId,
+  key: Text,
+  stories: [Story],
+) {
   claim never panics
   claim terminates
 
@@ -229,6 +286,8 @@ pub fn every_read_returns(page: Page, position: Int, slot: Slot, id: PinId, key:
   _ = (page.key_of(slot), page.key_at(position), page.has_key(key), page.mark_of(key))
   _ = (page.find(key), page.slot_of(key), page.position_of_key(key))
   _ = (page.pins(), page.find_pin(id), page.displaced())
+  _ = page.check_drop(position, key) catch _ {}
+  page.check_replace_free(stories) catch _ {}
   _ = page.list()
   page.each((_, _, _) => {})
 }

@@ -285,6 +285,7 @@ pub fn PinList.move_free(edit self, from: Int, to: Int) fails Problem {
 
 // Adds a free item so that it's displayed at this position, which may be the list's size, and
 // returns its index. It fails if a pin would hold that position once the list is one item longer.
+// The item is then gone, so call `check_drop` first if you can't spare it.
 pub fn PinList.drop(edit self, position: Int, take item: T) -> ignorable Int fails PositionProblem {
   claim never panics
   claim if not 0 <= position <= (old self).size() { fails :no_such_position(position) }
@@ -300,6 +301,22 @@ pub fn PinList.drop(edit self, position: Int, take item: T) -> ignorable Int fai
 
   claim identical(@pinned, old @pinned)
 
+  (index, grown) = take @plan_drop(position)
+  if not 0 <= index <= @free_items.size { stale_layout() }
+  @free_items.insert(index, item)
+  @layout = grown
+  index
+}
+
+// Returns the index that `drop` would, or fails just as it would, without being given an item.
+pub fn PinList.check_drop(self, position: Int) -> ignorable Int fails PositionProblem {
+  claim never panics
+
+  @plan_drop(position).0
+}
+
+// Returns the index that an item dropped at this position would have, and the layout afterward.
+fn PinList.plan_drop(self, position: Int) -> (Int, Layout) fails PositionProblem {
   if not 0 <= position <= @size() { fail :no_such_position(position) }
 
   // Pins can move as the list grows, so only the new layout says which positions will be open.
@@ -308,11 +325,7 @@ pub fn PinList.drop(edit self, position: Int, take item: T) -> ignorable Int fai
     fail :position_held(position, (@pinned.get(rank) else stale_layout()).id)
   }
 
-  index = grown.seating.open_before(position)
-  if not 0 <= index <= @free_items.size { stale_layout() }
-  @free_items.insert(index, item)
-  @layout = grown
-  index
+  (grown.seating.open_before(position), grown)
 }
 
 // Moves the free item that's displayed at position `from`, so that it's displayed at `to`, and

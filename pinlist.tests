@@ -439,7 +439,7 @@ fn tickets(numbers: [Int]) -> PinList<Ticket> {
 
 // Moves one list's first item to a position in another, unless it would be refused there.
 fn move_over(edit from: PinList<Ticket>, edit to: PinList<Ticket>, position: Int) {
-  if not 0 <= position <= to.size() or to.slot_at(position) is some(:pinned(_)) { return }
+  to.check_drop(position) catch _ { return }
   ticket = from.remove(:free(0)) else return
   _ = to.drop(position, ticket) catch _ {}
 }
@@ -451,4 +451,36 @@ test "an item stays in its own list if another would refuse it" {
   expect from.at(0)?.number == 7 and to.size() == 3
   move_over(edit from, edit to, 2)
   expect from.size() == 0 and to.at(2)?.number == 7
+}
+
+test "asking about a drop gives its index or its failure, and needs no item" {
+  var list = tickets([1, 2])
+  last = list.add_pinned(Ticket { number: 9 }, :back(0))
+  expect list.check_drop(3) fails :position_held(3, last)
+  bad = each(Int.min_value(), -1, 4, Int.max_value())
+  expect list.check_drop(bad) fails :no_such_position(bad)
+  expect list.check_drop(2) == 2
+  expect List.filled_by(list.size(), position => list.at(position)?.number) == [1, 2, 9]
+  expect list.drop(2, Ticket { number: 7 }) == 2
+  expect List.filled_by(list.size(), position => list.at(position)?.number) == [1, 2, 7, 9]
+}
+
+test "asking about a drop goes by where the pins would be afterward" {
+  var list = letters("abc")
+  last = list.add_pinned("X", :back(0))
+  third = list.add_pinned("Y", :back(2))
+  expect shown(list) == "abYcX"
+  expect [0, 1, 2, 4].map(position => list.check_drop(position)) == [0, 1, 2, 3]
+  expect list.check_drop(3) fails :position_held(3, third)
+  expect list.check_drop(5) fails :position_held(5, last)
+}
+
+test "asking about a drop uses up no report, and makes none" {
+  var list = letters("a")
+  id = list.add_pinned("P", :front(2))
+  for news in [standings(list.displaced()), []] {
+    expect list.check_drop(1) == 1
+    expect list.check_drop(2) fails :position_held(2, id)
+    expect standings(list.take_reports()) == news
+  }
 }

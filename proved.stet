@@ -133,6 +133,19 @@ pub fn only_a_pin_refuses_a_drop(
   longer.slot_at(position) == :free(landed)
 }
 
+// Asking about a drop gives the index that the drop then returns, or the very same failure.
+pub fn a_drop_does_as_it_said(edit list: PinList<Text>, position: Int, item: Text) -> Bool {
+  claim result
+
+  promised = list.check_drop(position) catch warning {
+    list.drop(position, item) catch problem { return problem == warning }
+    return false
+  }
+
+  landed = list.drop(position, item) catch _ { return false }
+  landed == promised
+}
+
 // A caller who asks first never loses an item between two lists.
 pub fn a_moved_item_is_never_lost(
   edit from: PinList<Text>,
@@ -145,7 +158,7 @@ pub fn a_moved_item_is_never_lost(
   claim if succeeds and result { to.at(position) == (old from).get(slot) }
   claim if succeeds and not result { identical(from, old from) and identical(to, old to) }
 
-  if not 0 <= position <= to.size() or to.slot_at(position) is some(:pinned(_)) { return false }
+  to.check_drop(position) catch _ { return false }
   item = from.remove(slot) else return false
   to.drop(position, item)
   true
@@ -317,6 +330,7 @@ pub fn every_read_ends(list: PinList<Text>, position: Int, slot: Slot, id: PinId
   _ = (list.size(), list.has(slot), list.at(position), list.get(slot))
   _ = (list.slot_at(position), list.position_of(slot), list.free_before(position))
   _ = (list.pins(), list.find_pin(id), list.displaced())
+  _ = list.check_drop(position) catch _ {}
   _ = list.list()
   list.each((_, _, _) => {})
 }

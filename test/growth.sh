@@ -45,6 +45,7 @@ check 16 '_ = list.get(:pinned(id))'
 check 16 'list.repin(id, :back(round % 4), round)'
 check 16 '_ = (list.has(:pinned(id)), list.find_pin(id), list.displaced())'
 check 16 '_ = list.take_reports()'
+check 16 '_ = list.check_drop(position) catch _ {}'
 check 16 '_ = list.remove(:pinned(list.add_pinned(0, :front(position))))'
 
 # So do edits at the end of the free items, where a plain List has nothing to shift.

@@ -65,6 +65,7 @@ fn main() {
 
   Console.print("{list.size()} items, {list.pins().size} pinned, {list.displaced().size} displaced")
   Console.print(PinList<Text>.new(["x", "y"]).list().join(" "))
+  Console.print("{list.check_drop(2)}")
   Console.print("{list.drop(2, Track { title: "d", rating: 4.0 })} {list.drag(2, 4)}")
   _ = list.remove(:pinned(opener))
   Log.line("{calls} calls, and {list.take_reports().size} reports")
@@ -81,6 +82,7 @@ c
 true
 4 items, 1 pinned, 0 displaced
 x y
+1
 1 3
 END
 
@@ -147,6 +149,8 @@ fn main() {
   Console.print("{list.size()} items, {list.pins().size} pinned, {list.displaced().size} displaced")
   Console.print("{list.free_items().size} free, {keys.added.size} added, {list.has_key(code("c"))}")
   Console.print("{KeyedList<Int, Text>.empty().list().size}")
+  list.check_replace_free([entry("f", 7.0)])
+  Console.print("{list.check_drop(2, code("f"))}")
   Console.print("{list.drop(2, code("f"), Track { rating: 7.0 })} {list.drag(2, 3)}")
   _ = (list.remove(:pinned(opener)), list.remove_key(code("a")))
   Log.line("{calls} calls, and {list.take_reports().size} reports")
@@ -165,5 +169,6 @@ true
 3 items, 1 pinned, 0 displaced
 2 free, 2 added, false
 0
+1
 1 2
 END

@@ -37,6 +37,8 @@ check 2 10000 16 '_ = (list.has_key(list.size() - 1 - round), list.has_key(-1 - 
 check 2 10000 16 'list.push_free(-1 - round, 0)'
 check 2 10000 16 'list.push_free(list.size() - 1, 0) catch _ {}'
 check 2 10000 16 'list.drop(list.size(), -1 - round, 0)'
+check 2 10000 16 'list.check_drop(list.size() - round, -1)'
+check 2 10000 16 '_ = list.check_drop(round, list.size() - 1) catch _ {}'
 check 2 10000 16 'list.drag(list.size() - 1, list.size() - 2)'
 
 # With 100 times the items, or the items and the pins, a refresh takes about 100 times the work.

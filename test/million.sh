@@ -1,6 +1,6 @@
 #!/bin/sh
-# Refreshes a list of a million items and a thousand pins, in an optimized build. Then drops an item
-# at its top, and drags that to the end.
+# Refreshes a list of a million items and a thousand pins, in an optimized build. Then asks about a
+# batch and a drop, drops an item at its top, and drags that to the end.
 set -eu
 
 package=$PWD
@@ -32,6 +32,8 @@ fn main() {
   Console.print("removed: {keys.removed == List.filled_by(250, index => 2 * index + 1)}")
   Console.print("{keys.skipped.size} skipped")
 
+  list.check_replace_free(list.free_items())
+  Console.print("would drop at index {list.check_drop(1, -1)}")
   Console.print("dropped at index {list.drop(1, -1, 0)}")
   Console.print("dragged to index {list.drag(1, list.size() - 1)}")
   Console.print("last: {list.position_of_key(-1) == list.size() - 1}")
@@ -47,6 +49,7 @@ start: true
 added: true
 removed: true
 0 skipped
+would drop at index 0
 dropped at index 0
 dragged to index 999500
 last: true

@@ -217,6 +217,18 @@ fn take_step(edit list: KeyedList<Int, u8>, step: Step) -> Answer {
   :done
 }
 
+// Asks how a step would end. It's none for a step that has no call to ask with.
+fn ask(list: KeyedList<Int, u8>, step: Step) -> Answer? {
+  match step {
+    :drop(position, key, _) => :index(list.check_drop(position, key))
+    :replace(pairs) => {
+      list.check_replace_free(stories(pairs))
+      :replaced(copy list.free_items())
+    }
+    else => none
+  }
+}
+
 // These are copies, so that taking their reports leaves the news in the lists themselves.
 fn expect_same_page(take list: KeyedList<Int, u8>, take model: Model) {
   page = model.list.list()
@@ -246,9 +258,11 @@ fn expect_same_page(take list: KeyedList<Int, u8>, take model: Model) {
 fn expect_agreement(steps: [Step]) {
   var list = KeyedList<Int, u8>.empty(), model = Model {}
   for step in steps {
+    foretold = ask(list, step) catch problem { :failed("{problem}") }
     answer = take_step(edit list, step) catch problem { :failed("{problem}") }
     expected = model.take_step(step) catch problem { :failed("{problem}") }
     expect answer == expected
+    if foretold is some(told) { expect told == expected }
     expect_same_page(list, model)
 
     // The model isn't refreshed again, so the list mustn't change.

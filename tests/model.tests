@@ -147,7 +147,9 @@ fn take_step(edit list: PinList<Int>, edit model: Model, step: Step) {
     :drop(number) => {
       item = model.new_item()
       position = Int(number) % (model.size() + 3) - 1
-      expect landing(() => list.drop(position, item)) == landing(() => model.drop(position, item))
+      expected = landing(() => model.drop(position, item))
+      expect landing(() => list.check_drop(position)) == expected
+      expect landing(() => list.drop(position, item)) == expected
     }
     :drag(first, second) => {
       (from, to) = (Int(first) % (model.size() + 2) - 1, Int(second) % (model.size() + 2) - 1)
