@@ -1,10 +1,7 @@
 # Notes
 
 ## Open questions
-- **What should a drop or a drag do if a pin would hold the position that it asks for?** The ticket
-  lists no such failure, but a free item can't be shown there without breaking rule 3 or 4, and landing
-  beside the pin would break rule 13. We say that it fails, naming the position and the pin. So while
-  an item is pinned last, a drop at the list's size fails, although that's in range.
+None.
 
 ## Rules that must always hold
 1. Every item appears exactly once, and no place is empty.
@@ -51,6 +48,8 @@
 - Both return the item's index among the free items. It's free afterward, and a dragged one keeps its
   key and contents. Reports treat each as one edit.
 - Dragging a free item to where it is changes nothing. Dragging a pinned one there still fails.
+- Each fails if a pin would hold the position that it asks for, even a drop at the list's size while
+  an item is pinned last.
 - Whether a pin holds a drop's position goes by the page as it would be afterward, one item longer.
   A displaced pin holds its position as any other does.
 - Each fails for the first of these that applies: a position out of range, named as a position (a

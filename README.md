@@ -49,7 +49,8 @@ None of this depends on where a pin was before, so it returns as soon as its pla
 A **position** counts all the items as they're displayed, and an **index** counts only the free
 ones. Both start at 0. A **slot** names an item, as `:free(index)` or `:pinned(id)`. A pin's id lasts
 until it's removed or unpinned. Use it only with the list that gave it, since another list may take
-it for one of its own pins.
+it for one of its own pins. **A page that's rebuilt in a new list has new ids,** even if it looks the
+same, so keep the ones that the new list gives, and forget the old ones.
 
 | To | Call |
 |-|-|
@@ -176,6 +177,9 @@ failures are a `KeyProblem`, and change nothing.
 
 It returns the keys `added` and `skipped`, in the feed's order, and those `removed`, as they were
 displayed.
+
+**An empty feed removes every feed-bound pin,** as well as every free item, and those pins don't come
+back with their stories. So if a fetch fails, skip the refresh, and don't pass it on as an empty feed.
 
 ## Cost
 
