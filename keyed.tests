@@ -377,3 +377,49 @@ test "asking names the key, position or pin that the edit would" {
   _ = list.replace_free(batch)
   expect keys_shown(list) == "P c a"
 }
+
+// Adds these pins in order, all with the priority 0.
+fn pinned_page(free: Str, pins: [(Str, Place)]) -> Page {
+  var page = page_of(free)
+  for (key, place) in pins { page.add_pinned(key, 0, place) }
+  page
+}
+
+test "a keyed series that's beyond the list is shown in order" {
+  var page = pinned_page("a b c", [("P", :front(9)), ("Q", :front(10)), ("R", :front(11))])
+  last = page.pins()[2].id
+  expect shown(page) == "a b c P Q R" and page.position_of_key("R") == 5
+  expect page.check_drop(6, "n") fails :position_held(6, last)
+  expect news(edit page) == [("P", 3, :too_short), ("Q", 4, :too_short), ("R", 5, :too_short)]
+
+  page = pinned_page("a b c", [("Q", :front(10)), ("R", :front(11)), ("P", :front(9))])
+  expect shown(page) == "a b c P Q R"
+  page = pinned_page("a b c", [("P", :back(9)), ("Q", :back(10)), ("R", :back(11))])
+  expect shown(page) == "R Q P a b c"
+}
+
+test "a keyed series gives way a part at a time, and returns" {
+  var page = pinned_page("a b c", [("P", :front(3)), ("Q", :front(4)), ("R", :front(5))])
+  expect shown(page) == "a b c P Q R" and news(edit page) == []
+  _ = page.remove_key("a")
+  expect shown(page) == "b c R P Q" and news(edit page) == [("R", 2, :too_short)]
+  _ = page.remove_key("b")
+  expect shown(page) == "c Q R P" and news(edit page) == [("Q", 1, :too_short)]
+  _ = page.remove_key("c")
+  expect shown(page) == "P Q R" and news(edit page) == [("P", 0, :too_short)]
+  page.replace_free(stories("a b c"))
+  expect shown(page) == "a b c P Q R"
+  expect news(edit page) == [("P", 3, :in_place), ("Q", 4, :in_place), ("R", 5, :in_place)]
+}
+
+test "a keyed series yields to a higher priority, and moves no other pin" {
+  var page = page_of("a")
+  page.add_pinned("P", 0, :front(9), 5)
+  page.add_pinned("Q", 0, :front(10))
+  page.add_pinned("R", 0, :front(11))
+  page.add_pinned("S", 0, :front(11))
+  expect shown(page) == "a Q S R P"
+
+  page = pinned_page("a", [("P", :front(9)), ("X", :back(0)), ("Y", :back(0)), ("Q", :front(10))])
+  expect shown(page) == "a P Y Q X"
+}

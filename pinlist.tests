@@ -484,3 +484,68 @@ test "asking about a drop uses up no report, and makes none" {
     expect standings(list.take_reports()) == news
   }
 }
+
+// Pins P, Q and R to three places in a row, starting at this one, in the order given.
+fn series(free: Str, first: Place, order: Str = "PQR") -> PinList<Text> {
+  var list = letters(free)
+  for letter in order.chars {
+    later = Int(letter) - Int('P')
+    list.add_pinned("{letter}", match first {
+      :front(offset) => :front(offset + later)
+      :back(offset) => :back(offset + later)
+    })
+  }
+
+  list
+}
+
+// Takes the reports, and gives each one's item, position and standing.
+fn news(edit list: PinList<Text>) -> List<(Text?, Int, Standing)> {
+  list.take_reports().map(pin => (copy list.get(:pinned(pin.id)), pin.position, pin.standing))
+}
+
+test "a series that's beyond the list is shown in order, whichever part asked first" {
+  order = each("PQR", "PRQ", "QPR", "QRP", "RPQ", "RQP")
+  expect shown(series("abc", :front(9), order)) == "abcPQR"
+  expect shown(series("abc", :back(9), order)) == "RQPabc"
+}
+
+test "a refused drop and the reports follow a series as it's shown" {
+  var list = series("abc", :front(9))
+  last = list.pins()[2].id
+  expect list.check_drop(6) fails :position_held(6, last)
+  expect list.drop(6, "n") fails :position_held(6, last)
+  expect news(edit list) == [("P", 3, :too_short), ("Q", 4, :too_short), ("R", 5, :too_short)]
+}
+
+test "a part that can have its own place keeps it, even if that splits its series" {
+  var list = series("abc", :front(3))
+  expect shown(list) == "abcPQR" and news(edit list) == []
+  _ = list.remove(:free(0))
+  expect shown(list) == "bcRPQ" and news(edit list) == [("R", 2, :too_short)]
+  _ = list.remove(:free(0))
+  expect shown(list) == "cQRP" and news(edit list) == [("Q", 1, :too_short)]
+  _ = list.remove(:free(0))
+  expect shown(list) == "PQR" and news(edit list) == [("P", 0, :too_short)]
+  list.replace_free(["a", "b", "c"])
+  expect shown(list) == "abcPQR"
+  expect news(edit list) == [("P", 3, :in_place), ("Q", 4, :in_place), ("R", 5, :in_place)]
+}
+
+test "beyond the list, a higher priority chooses first, and so does the first to ask for a place" {
+  var list = letters("a")
+  list.add_pinned("P", :front(9), 5)
+  list.add_pinned("Q", :front(10))
+  list.add_pinned("R", :front(11))
+  list.add_pinned("S", :front(11))
+  expect shown(list) == "aQSRP"
+}
+
+test "putting a series in order moves no other pin" {
+  var list = letters("a")
+  list.add_pinned("P", :front(9))
+  list.add_pinned("X", :back(0))
+  list.add_pinned("Y", :back(0))
+  list.add_pinned("Q", :front(10))
+  expect shown(list) == "aPYQX"
+}
