@@ -74,6 +74,35 @@ pub proof fn a_displaced_pin_is_as_near_as_it_can_be(list: PinList<Text>, positi
   }
 }
 
+// Readers meet the parts of a series in order, however short the list is. Of two that ask for the
+// same place, the first to ask is nearer to it.
+pub proof fn a_series_is_shown_in_order(list: PinList<Text>, first: Int, second: Int) {
+  spec pins = list.pins()
+
+  require 0 <= first < second < list.pins().size
+
+  claim if pins[first].priority == pins[second].priority {
+    is_first_earlier = pins[first].position < pins[second].position
+    match (pins[first].place, pins[second].place) {
+      (:front(one), :front(other)) if min(one, other) >= list.size() =>
+        is_first_earlier == (one < other)
+      (:back(one), :back(other)) if min(one, other) >= list.size() =>
+        is_first_earlier == (one >= other)
+      else => true
+    }
+  }
+}
+
+// An editor never finds a free item nearer to a pin's place than the pin is.
+pub proof fn no_free_item_is_nearer(list: PinList<Text>, index: Int) {
+  claim if list.position_of(:free(index)) is some(position) {
+    every pin in list.pins() {
+      wanted = position_for(pin.place, list.size())
+      (pin.position - wanted).abs() <= (position - wanted).abs()
+    }
+  }
+}
+
 // `at` and `get` lend an item, so they can't have claims of their own. These two stand in for them.
 pub fn look_at(list: PinList<Text>, position: Int) -> Bool {
   claim never panics

@@ -65,6 +65,17 @@ fn Model.page(self) -> List<Int> {
     page[@counted(pin, open[0])] = pin.item
   }
 
+  // The pins of a series then share out the positions that they hold, in the order of their places.
+  beyond = @pins.filter(pin => pin.request.offset >= @size())
+  for _, series in beyond.group_by(pin => (pin.request.is_from_back, pin.request.priority)) {
+    held = all
+      .map(offset => @counted(series[0], offset))
+      .filter(position => series.any(pin => page.get(position) == pin.item))
+    for at, pin in series.reversed().sorted_by(pin => pin.request.offset) {
+      page[held[at]] = pin.item
+    }
+  }
+
   for index, position in all.filter(position => not page.has(position)) {
     page[position] = @free[index]
   }
@@ -275,6 +286,21 @@ test "a crowded list agrees with the model as it grows and shrinks" {
   }
 
   for _ in 0..80 { steps.push(:remove(u8(rng.below(256)))) }
+  expect_agreement(steps.map(step => [step]))
+}
+
+// Generated runs seldom have several series at once, among pins that collide inside the list.
+test "a short page of pins agrees with the model as it fills up" {
+  var rng = random.new(each(0..150)), steps = List<Step>()
+  for _ in 0..6 {
+    steps.push(:add_pinned(Request {
+      is_from_back: rng.below(2) == 0,
+      offset: if rng.below(3) == 0 { rng.below(2) } else { 5 + rng.below(3) },
+      priority: rng.below(2),
+    }))
+  }
+
+  steps += [:drop(u8(rng.below(256))), :unpin(u8(rng.below(256))), :push, :push]
   expect_agreement(steps.map(step => [step]))
 }
 
