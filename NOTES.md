@@ -8,7 +8,9 @@ None.
 2. Pinning never changes the order of the unpinned items.
 3. A pin is in its place unless a stronger pin asked for that place, or the list is too short to
    have it. It's back as soon as neither is so.
-4. A displaced pin is in the nearest open place.
+4. A displaced pin is in the nearest open place, unless rule 17 has it trade positions within its
+   series. It never has a free item nearer to its place than it is, and never takes another pin's own
+   place, even a weaker one's.
 5. Every displaced pin is reported, with the true reason, and no other pin is said to be displaced.
 6. Translating a displayed position to a free-flowing one, or back, leads to the same item.
 7. Translating never lays out the pins again, or looks through the free items.
@@ -22,9 +24,10 @@ None.
 14. Neither a drop nor a drag changes the order of the other free items.
 15. A drop or a drag that fails changes nothing.
 16. Asking first gives exactly the answer that the edit then gives, and changes nothing.
+17. Pins with the same priority whose places are beyond the same end, a *series*, are shown in the
+    order of their places.
 
 ## Other rules
-- A displaced pin never takes another pin's own place, even a weaker one's.
 - Of two pins with the same priority, the first to ask is the stronger.
 - Of two open places that are equally near, a pin takes the one away from its own end.
 - A pin whose place or priority is changed keeps its id, but counts as the last to have asked.
@@ -35,6 +38,13 @@ None.
 - A displaced pin's moves are measured from the end that it counts from, so one that stays second to
   last isn't reported again as the list grows. It is if its place or the reason changes.
 - A displaced pin whose priority is changed isn't reported again, if that makes no difference to it.
+
+### Series
+- Between them, a series' pins hold the positions that they'd take one at a time, strongest first. No
+  other item moves for them, so a pin that can have its own place has it, even if that splits a
+  series, and a higher priority chooses first.
+- Of two that ask for the same place, the first to ask is nearer to it.
+- A list with no series doesn't pay for putting one in order.
 
 ### Limits
 - An id is only for the list that gave it. Another list, or a copy that was saved before the id was

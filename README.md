@@ -40,7 +40,12 @@ returns. Build it with `stet build demo/main.stet -o tmp/demo`, and run `tmp/dem
    displaced pins, strongest first, each take the nearest position that no pin holds, so they never
    push another pin out of its own place. If two positions are equally near, a pin takes the one
    farther from the end that it counts from.
-3. The free items fill the rest, in their own order.
+3. Pins that have the same priority, and whose places are beyond the same end of the list, are a
+   *series*. They share out the positions that they've taken, so that they're shown in the order of
+   their places: tenth before eleventh, and tenth from the back after eleventh from the back. Of two
+   that ask for the same place, the first to ask is nearer to it. No other item moves, so a part that
+   can have its own place keeps it, even if that splits its series.
+4. The free items fill the rest, in their own order.
 
 None of this depends on where a pin was before, so it returns as soon as its place is available.
 
@@ -191,6 +196,7 @@ out again, without looking at the free items. In a list of a million items, that
 for 10 pins, up to 0.25 ms for 1,000 and 1 to 16 ms for 10,000. At worst it's O(p²), as it is for pins
 that run backward from the end. So load many items with `new` or `replace_free`, and not one at a
 time. Pins can only be added singly, which took under 0.1 s for 1,000, and 3 to 50 s for 10,000.
+If there's a series, the pins that are beyond the list are also sorted, in O(p log p).
 A drop lays out the pins once, even if one of them then refuses it, and so does `check_drop`. A drag
 never does, but like `move_free` it's a removal and an insertion, so it took up to 1 ms for a million
 items.
@@ -213,8 +219,10 @@ own claims are in [pinlist.stet](pinlist.stet).
   doesn't reorder the other free ones.
 - A pin has its place exactly when the list is long enough and no stronger pin asks for it. Its
   place never goes to a free item, to a lower priority, or to a pin that asked to be elsewhere.
-- Every position that's nearer to a displaced pin's place is held by a stronger pin, or by one that's
-  in its own place.
+- No free item is nearer to a displaced pin's place than it is. Every nearer position is held by a pin
+  that's in its own place, or by a stronger one, where any pin of a series may stand in for another.
+- A series is shown in the order of its places, and of two that ask for the same place, the first to
+  ask is nearer to it. Putting it in order only trades positions among its own pins.
 - `displaced()` lists exactly the pins that are out of their places, each with a true reason.
 - `take_reports()` returns exactly the pins that stand differently than at its last call, once each.
   Such a pin is newly displaced, or back in its place, or still displaced with a new place, reason or
@@ -271,6 +279,7 @@ These rules are in [keyed_proved.stet](keyed_proved.stet) and [keyed.stet](keyed
 
 - They're checked for the keys, items and closures that this project uses, such as Text. A closure of
   your own can still panic or hang, and a program can still run out of memory.
+- They take the standard library's sorts on trust, and the layout uses one for a series.
 - A copy of a list is another list, so the two may give the same id to different new pins. If you
   undo by going back to a copy, forget the ids that were given since you made it.
 - A place holds a Size, from 0 to 2^56. Making `:front(n)` from a negative n panics in your own code,
@@ -293,7 +302,7 @@ the place and priority that you gave, which pin or position a failure names, and
 leave.
 [test/keyed_growth.sh](test/keyed_growth.sh) checks how the work of `has_key`, `push_free`, `refresh`,
 `check_drop` and a drop or a drag at the end grows. [test/million.sh](test/million.sh) refreshes a
-million items, and drops and drags among them.
+million items, drops and drags among them, and pins a series of 3,000 parts.
 
 The tests also run generated edits beside a plain model that fills in the whole page each time, and
 keyed ones beside a PinList whose keys are kept by hand. [test/import.sh](test/import.sh) releases

@@ -80,7 +80,7 @@ pub type PinList<T: Owned> {
 }
   // The layout is never out of date.
   claim @layout.size == @free_items.size + @pinned.size
-  claim @layout.places == @pinned.map(pin => pin.place)
+  claim @layout.requests == requests_of(@pinned)
   // No pin ranks above one with a higher priority, and each has an id of its own.
   claim every rank, pin in @pinned {
     pin.id.number < @next_number and every stronger in 0..rank {
@@ -320,7 +320,7 @@ fn PinList.plan_drop(self, position: Int) -> (Int, Layout) fails PositionProblem
   if not 0 <= position <= @size() { fail :no_such_position(position) }
 
   // Pins can move as the list grows, so only the new layout says which positions will be open.
-  grown = Layout.new(@pinned.map(pin => pin.place), @free_items.size + @pinned.size + 1)
+  grown = Layout.new(requests_of(@pinned), @free_items.size + @pinned.size + 1)
   if grown.seating.holder(position) is some(rank) {
     fail :position_held(position, (@pinned.get(rank) else stale_layout()).id)
   }
@@ -673,7 +673,11 @@ fn stale_layout() -> never { panic("the layout doesn't match the list's items") 
 internal fn out_of_ids() -> never { panic("the list has used up its pin ids") }
 
 fn lay_out<T: Owned>(pinned: [Pinned<T>], free_items: [T]) -> Layout {
-  Layout.new(pinned.map(pin => pin.place), free_items.size + pinned.size)
+  Layout.new(requests_of(pinned), free_items.size + pinned.size)
+}
+
+fn requests_of<T: Owned>(pinned: [Pinned<T>]) -> List<places.Request> {
+  pinned.map(pin => places.Request { place: pin.place, priority: pin.priority })
 }
 
 fn insert_by_strength<T: Owned>(edit pinned: List<Pinned<T>>, take pin: Pinned<T>) {

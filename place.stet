@@ -6,6 +6,9 @@ import ./seating { Seating }
 // `:back(0)` is last.
 pub type Place = front(Size) | back(Size)
 
+// What a pin asks for.
+pub data Request { place: Place, priority: Int }
+
 // Returns the position that a place names in a list of this size. If the list is too short to have
 // the place, that's outside `0..size`.
 pub fn position_for(place: Place, size: Size) -> Int {
@@ -15,6 +18,13 @@ pub fn position_for(place: Place, size: Size) -> Int {
   match place {
     :front(offset) => offset
     :back(offset) => size - 1 - offset
+  }
+}
+
+// Returns how far a place is from the end that it counts from.
+pub fn offset_of(place: Place) -> Size {
+  match place {
+    :front(offset) | :back(offset) => offset
   }
 }
 

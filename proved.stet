@@ -1,7 +1,7 @@
 // The rules in NOTES.md, stated for every list in terms of the calls that a user can make. Nothing
 // here runs, and the package's users can't import it.
 
-import ./pinlist { PinId, PinList, Place, Slot, Standing }
+import ./pinlist { Pin, PinId, PinList, Place, Slot, Standing }
 import ./place { is_nearer, position_for }
 
 // No position is empty, and each shows the item that it translates to.
@@ -61,17 +61,39 @@ pub proof fn no_place_is_given_away(list: PinList<Text>) {
   }
 }
 
-// Every position that's nearer to a pin's place has a stronger pin, or a pin that asked for it.
+// Every position that's nearer to a pin's place has a pin that asked for it, or a stronger pin. But
+// the pins of a series stand in for each other, and so it may have one of the same priority.
 pub proof fn a_displaced_pin_is_as_near_as_it_can_be(list: PinList<Text>, position: Int) {
   require 0 <= position < list.size()
 
   claim every rank, pin in list.pins() {
     if is_nearer(pin.place, list.size(), position, pin.position) {
       any other_rank, other in list.pins() {
-        other.position == position and (other_rank < rank or other.standing is :in_place)
+        other.position == position
+          and (other.standing is :in_place
+            or (other.priority >= pin.priority and may_choose_first(list.pins(), other_rank, rank)))
       }
     }
   }
+}
+
+// Whether one pin is stronger than another, or would be if each were some other pin of its series.
+spec fn may_choose_first(pins: [Pin], one: Int, other: Int) -> Bool {
+  any weaker in 0..pins.size {
+    any stronger in 0..weaker {
+      stands_in(pins, stronger, one) and stands_in(pins, weaker, other)
+    }
+  }
+}
+
+spec fn stands_in(pins: [Pin], one: Int, other: Int) -> Bool {
+  0 <= one < pins.size
+    and 0 <= other < pins.size
+    and (one == other
+      or (pins[one].priority == pins[other].priority
+        and pins[one].standing is :too_short
+        and pins[other].standing is :too_short
+        and (pins[one].place is :front(_)) == (pins[other].place is :front(_))))
 }
 
 // Readers meet the parts of a series in order, however short the list is. Of two that ask for the

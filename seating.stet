@@ -12,12 +12,15 @@ pub type Seating { seats: List<Seat> }
     seat.position >= j and every i in 0..j { @seats[i].position - i <= seat.position - j }
   }
 
-pub fn Seating.new() -> Seating {
+// Makes a seating with every position open, and with memory set aside for this many pins.
+pub fn Seating.new(capacity: Size = 0) -> Seating {
   claim every position: Int {
     result.holder(position) is none and result.open_before(position) == position
   }
 
-  Seating { seats: [] }
+  var seats = List<Seat>()
+  seats.reserve(capacity)
+  Seating { seats }
 }
 
 fn Seating.held_before(self, position: Int) -> Size {
@@ -42,6 +45,18 @@ pub fn Seating.hold(edit self, position: Size, rank: Size) {
   }
 
   @seats.insert(@held_before(position), Seat { position, rank })
+}
+
+// Gives a position that one pin holds to another.
+pub fn Seating.hand_over(edit self, position: Size, rank: Size) {
+  proved require @holder(position) is not none
+  claim @holder(position) == rank
+  claim every other: Int {
+    (other == position or @holder(other) == (old self).holder(other))
+      and @open_before(other) == (old self).open_before(other)
+  }
+
+  @seats[@held_before(position)].rank = rank
 }
 
 // Counts the open positions that come before this one.

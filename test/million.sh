@@ -1,6 +1,7 @@
 #!/bin/sh
 # Refreshes a list of a million items and a thousand pins, in an optimized build. Then asks about a
-# batch and a drop, drops an item at its top, and drags that to the end.
+# batch and a drop, drops an item at its top, and drags that to the end. Last, it pins a series
+# of 3,000 parts beyond the end, in a jumble.
 set -eu
 
 package=$PWD
@@ -37,6 +38,14 @@ fn main() {
   Console.print("dropped at index {list.drop(1, -1, 0)}")
   Console.print("dragged to index {list.drag(1, list.size() - 1)}")
   Console.print("last: {list.position_of_key(-1) == list.size() - 1}")
+
+  for step in 0..3000 {
+    part = 2_000_000 + step * 37 % 3000
+    list.add_pinned(part, 0, :front(part))
+  }
+
+  ending = List.filled_by(3000, part => list.key_at(list.size() - 3000 + part) == 2_000_000 + part)
+  Console.print("series in order: {not ending.has(false)}")
 }
 END
 
@@ -53,4 +62,5 @@ would drop at index 0
 dropped at index 0
 dragged to index 999500
 last: true
+series in order: true
 END

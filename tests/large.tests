@@ -28,3 +28,14 @@ test "the farthest places that can be asked for go to the nearest ends" {
   expect list.list() == ["first", "middle", "last"]
   expect list.take_reports().map(pin => pin.standing) == [:too_short, :too_short]
 }
+
+test "hundreds of parts that were added in a jumble are shown in order at both ends" {
+  var list = PinList<Int>.new([0])
+  for step in 0..200 {
+    part = 1 + step * 37 % 200
+    list.add_pinned(part, :front(1000 + part))
+    list.add_pinned(-part, :back(1000 + part))
+  }
+
+  expect list.list() == List.filled_by(401, position => position - 200)
+}

@@ -1,0 +1,268 @@
+// A *series* is two or more pins that have the same priority, and whose places are beyond the same
+// end of the list. They're shown in the order of their places, whichever asked first.
+//
+// A pin is known here by its rank, which indexes the requests and the positions.
+
+import ./place { Request, from_same_end, offset_of }
+import ./seating { Seating }
+
+// Whether any two pins are in a series. It allocates nothing, so other lists don't pay for sorting.
+pub fn has_series(requests: [Request], size: Size) -> Bool {
+  claim result or every weaker in 0..requests.size {
+    every stronger in 0..weaker { not are_in_series(requests, size, stronger, weaker) }
+  }
+
+  // Priorities never rise with rank, so it's enough to remember the last one beyond each end.
+  var last_front: Int? = none, last_back: Int? = none
+  for rank, request in requests {
+    invariant every done in 0..rank {
+      if offset_of(requests[done].place) >= size {
+        (if requests[done].place is :front(_) { last_front } else { last_back }) is some(lowest)
+          and lowest <= requests[done].priority
+      }
+    }
+
+    invariant every weaker in 0..rank {
+      every stronger in 0..weaker { not are_in_series(requests, size, stronger, weaker) }
+    }
+
+    if offset_of(request.place) < size { continue }
+    edit last = if request.place is :front(_) { last_front } else { last_back }
+    if last is some(priority) and priority <= request.priority { return true }
+    last = request.priority
+  }
+
+  false
+}
+
+// Each pin of a series has taken the open position nearest the end, whatever its place. This shares
+// out each series' positions again, so that its pins are in the order of their places.
+pub fn order_series(
+  edit positions: List<Size>,
+  edit seating: Seating,
+  requests: [Request],
+  size: Size,
+) {
+  proved require positions.size == requests.size and are_seated(positions, seating, size)
+  claim positions.size == requests.size and are_seated(positions, seating, size)
+  claim seating.open_before(size) == (old seating).open_before(size)
+  claim has_series_in_order(requests, size, positions)
+
+  // A position only changes hands within a series.
+  claim every position: Int {
+    match ((old seating).holder(position), seating.holder(position)) {
+      (some(was), some(now)) => was == now or are_in_series(requests, size, was, now)
+      (none, none) => true
+      else => false
+    }
+  }
+
+  beyond = ranks_beyond(requests, size)
+  givers = sorted_by_position(beyond, requests, positions, size)
+  takers = sorted_by_place(beyond, requests)
+  proof series_line_up(givers, takers, requests)
+  prove every at, rank in takers { are_in_series(requests, size, givers[at], rank) }
+  prove every rank in 0..requests.size {
+    if offset_of(requests[rank].place) >= size { takers.has(rank) }
+  }
+
+  trade_positions(edit positions, edit seating, givers, takers, size)
+
+  prove every later, one in takers {
+    every earlier in 0..later {
+      other = takers[earlier]
+      if are_in_series(requests, size, one, other) {
+        (positions[other] < positions[one]) == (requests[one].place is :front(_))
+          and positions[other] != positions[one]
+      }
+    }
+  }
+}
+
+// Lists the pins whose places are beyond the list.
+fn ranks_beyond(requests: [Request], size: Size) -> List<Size> {
+  claim result.all_distinct(rank => rank)
+  claim every rank in result {
+    rank < requests.size and offset_of(requests[rank].place) >= size
+  }
+
+  claim every rank in 0..requests.size {
+    if offset_of(requests[rank].place) >= size { result.has(rank) }
+  }
+
+  ranks: List<Size> = List.filled_by(requests.size, rank => rank)
+  prove every rank in 0..requests.size { ranks[rank] == rank }
+  ranks.filter(rank => offset_of(requests[rank].place) >= size)
+}
+
+// Sorts pins by their series, and then by how far they're shown from the end that they count from.
+fn sorted_by_position(
+  ranks: [Size],
+  requests: [Request],
+  positions: [Size],
+  size: Size,
+) -> List<Size> {
+  proved require positions.size == requests.size and positions.all(position => position < size)
+  proved require ranks.all(rank => rank < requests.size)
+  claim is_permutation(result, ranks) and is_grouped(result, requests)
+  claim every later, one in result {
+    every other in result[..later] {
+      if series_number(requests, one) == series_number(requests, other) {
+        if requests[one].place is :front(_) {
+          positions[other] <= positions[one]
+        } else {
+          positions[other] >= positions[one]
+        }
+      }
+    }
+  }
+
+  ranks.sorted_by(rank => {
+    Request { place, priority } = requests[rank]
+    (priority, place is :front(_), offset_of(from_same_end(place, positions[rank], size)))
+  })
+}
+
+// Likewise, by how far their places are from that end. Of two with one place, the stronger is last.
+fn sorted_by_place(ranks: [Size], requests: [Request]) -> List<Size> {
+  proved require ranks.all(rank => rank < requests.size)
+  claim is_permutation(result, ranks) and is_grouped(result, requests)
+  claim every later, one in result {
+    every other in result[..later] {
+      if series_number(requests, one) == series_number(requests, other) {
+        (offset_of(requests[other].place), one) <= (offset_of(requests[one].place), other)
+      }
+    }
+  }
+
+  ranks.sorted_by(rank => {
+    Request { place, priority } = requests[rank]
+    (priority, place is :front(_), offset_of(place), -rank)
+  })
+}
+
+// Gives each taker the position that the giver at the same index had. Both list the same pins.
+fn trade_positions(
+  edit positions: List<Size>,
+  edit seating: Seating,
+  givers: [Size],
+  takers: [Size],
+  size: Size,
+) {
+  proved require are_seated(positions, seating, size)
+    and is_permutation(takers, givers)
+    and takers.size == givers.size
+  proved require givers.all_distinct(rank => rank) and givers.all(rank => rank < positions.size)
+  claim positions.size == old positions.size and are_seated(positions, seating, size)
+  claim seating.open_before(size) == (old seating).open_before(size)
+  claim every at, rank in takers { positions[rank] == (old positions)[givers[at]] }
+  claim every position: Int {
+    seating.holder(position) == (old seating).holder(position) or any at, rank in takers {
+      seating.holder(position) == rank and (old seating).holder(position) == givers[at]
+    }
+  }
+
+  held = givers.map(rank => positions[rank])
+  prove takers.all_distinct(rank => rank)
+  prove takers.all(rank => rank < positions.size)
+  prove every later in 0..held.size {
+    every earlier in 0..later { held[earlier] != held[later] }
+  }
+
+  for at, rank in takers {
+    invariant positions.size == old positions.size
+    invariant seating.open_before(size) == (old seating).open_before(size)
+    invariant every done in 0..at {
+      positions[takers[done]] == held[done] and seating.holder(held[done]) == takers[done]
+    }
+
+    invariant every other in 0..positions.size {
+      takers.has(other) or positions[other] == (old positions)[other]
+    }
+
+    invariant every position: Int {
+      (any done in 0..at { held[done] == position })
+        or seating.holder(position) == (old seating).holder(position)
+    }
+
+    positions[rank] = held[at]
+    seating.hand_over(held[at], rank)
+  }
+
+  prove every rank in givers { takers.has(rank) }
+  prove every rank in takers { givers.has(rank) }
+}
+
+// Whether the seating has each pin at its position, inside the list, and has no others.
+spec fn are_seated(positions: [Size], seating: Seating, size: Size) -> Bool {
+  (every rank, position in positions { position < size and seating.holder(position) == rank })
+    and every position: Int {
+      if seating.holder(position) is some(rank) {
+        rank < positions.size and positions[rank] == position
+      }
+    }
+}
+
+// Whether two pins have the same priority, and their places are beyond the same end of the list.
+spec fn are_in_series(requests: [Request], size: Size, one: Int, other: Int) -> Bool {
+  0 <= one < requests.size
+    and 0 <= other < requests.size
+    and requests[one].priority == requests[other].priority
+    and match (requests[one].place, requests[other].place) {
+      (:front(a), :front(b)) | (:back(a), :back(b)) => a >= size and b >= size
+      else => false
+    }
+}
+
+// Whether one pin is stronger than another, where any pin of a series may stand in for the rest.
+pub spec fn may_choose_first(requests: [Request], size: Size, one: Int, other: Int) -> Bool {
+  any weaker in 0..requests.size {
+    any stronger in 0..weaker {
+      (stronger == one or are_in_series(requests, size, stronger, one))
+        and (weaker == other or are_in_series(requests, size, weaker, other))
+    }
+  }
+}
+
+// Whether each series is in the order of its places, with the stronger of two that ask for the same
+// place nearer to it.
+pub spec fn has_series_in_order(requests: [Request], size: Size, positions: [Size]) -> Bool {
+  positions.size == requests.size and every weaker in 0..requests.size {
+    every stronger in 0..weaker {
+      if are_in_series(requests, size, stronger, weaker) {
+        (positions[stronger] < positions[weaker]) == match requests[stronger].place {
+          :front(offset) => offset < offset_of(requests[weaker].place)
+          :back(offset) => offset >= offset_of(requests[weaker].place)
+        }
+      }
+    }
+  }
+}
+
+// Numbers the series in the order that both sorts put them in.
+spec fn series_number(requests: [Request], rank: Int) -> Int {
+  request = requests.get(rank) else return 0
+  2 * request.priority + if request.place is :front(_) { 1 } else { 0 }
+}
+
+spec fn is_grouped(ranks: [Size], requests: [Request]) -> Bool {
+  every later, rank in ranks {
+    every earlier in 0..later {
+      series_number(requests, ranks[earlier]) <= series_number(requests, rank)
+    }
+  }
+}
+
+// However each series is sorted, it fills the same stretch of the list.
+proof fn series_line_up(givers: [Size], takers: [Size], requests: [Request]) {
+  require is_permutation(takers, givers), is_grouped(givers, requests), is_grouped(takers, requests)
+  claim takers.size == givers.size and every at, rank in takers {
+    series_number(requests, rank) == series_number(requests, givers[at])
+  }
+
+  spec taken = takers.map(rank => series_number(requests, rank))
+  spec given = givers.map(rank => series_number(requests, rank))
+  permutation_map(takers, givers, rank => series_number(requests, rank))
+  permutation_sorted(taken, given, (a, b) => a < b)
+  prove every at in 0..takers.size { taken[at] == given[at] }
+}
