@@ -80,8 +80,11 @@ pub fn a_second_refresh_changes_nothing(edit page: Page, feed: [Story]) -> Proof
 
   proof filter_all(once.entries.pinned, pin => page.marks.has(pin.item.key))
   prove identical(page.entries.pinned, once.entries.pinned)
-  prove page.pins() == once.pins()
   prove every position: Int { page.slot_at(position) == once.slot_at(position) }
+
+  // Comparing the pins one at a time saves a long search.
+  prove every rank, pin in page.pins() { once.pins().get(rank) == pin }
+  prove page.pins() == once.pins()
   spec is_unchanged = identical(page.free_items(), once.free_items())
     and identical(page.entries.pinned, once.entries.pinned)
     and page.pins() == once.pins()

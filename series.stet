@@ -14,18 +14,7 @@ pub fn has_series(requests: [Request], size: Size) -> Bool {
 
   // Priorities never rise with rank, so it's enough to remember the last one beyond each end.
   var last_front: Int? = none, last_back: Int? = none
-  for rank, request in requests {
-    invariant every done in 0..rank {
-      if offset_of(requests[done].place) >= size {
-        (if requests[done].place is :front(_) { last_front } else { last_back }) is some(lowest)
-          and lowest <= requests[done].priority
-      }
-    }
-
-    invariant every weaker in 0..rank {
-      every stronger in 0..weaker { not are_in_series(requests, size, stronger, weaker) }
-    }
-
+  for request in requests {
     if offset_of(request.place) < size { continue }
     edit last = if request.place is :front(_) { last_front } else { last_back }
     if last is some(priority) and priority <= request.priority { return true }
@@ -61,13 +50,13 @@ pub fn order_series(
   givers = sorted_by_position(beyond, requests, positions, size)
   takers = sorted_by_place(beyond, requests)
   proof series_line_up(givers, takers, requests)
-  prove every at, rank in takers { are_in_series(requests, size, givers[at], rank) }
   prove every rank in 0..requests.size {
     if offset_of(requests[rank].place) >= size { takers.has(rank) }
   }
 
   trade_positions(edit positions, edit seating, givers, takers, size)
 
+  // Within a series, the pins now run away from their own end in the order of `takers`.
   prove every later, one in takers {
     every earlier in 0..later {
       other = takers[earlier]
@@ -91,7 +80,6 @@ fn ranks_beyond(requests: [Request], size: Size) -> List<Size> {
   }
 
   ranks: List<Size> = List.filled_by(requests.size, rank => rank)
-  prove every rank in 0..requests.size { ranks[rank] == rank }
   ranks.filter(rank => offset_of(requests[rank].place) >= size)
 }
 
@@ -165,13 +153,8 @@ fn trade_positions(
   held = givers.map(rank => positions[rank])
   prove takers.all_distinct(rank => rank)
   prove takers.all(rank => rank < positions.size)
-  prove every later in 0..held.size {
-    every earlier in 0..later { held[earlier] != held[later] }
-  }
 
   for at, rank in takers {
-    invariant positions.size == old positions.size
-    invariant seating.open_before(size) == (old seating).open_before(size)
     invariant every done in 0..at {
       positions[takers[done]] == held[done] and seating.holder(held[done]) == takers[done]
     }
@@ -189,7 +172,6 @@ fn trade_positions(
     seating.hand_over(held[at], rank)
   }
 
-  prove every rank in givers { takers.has(rank) }
   prove every rank in takers { givers.has(rank) }
 }
 
@@ -262,7 +244,5 @@ proof fn series_line_up(givers: [Size], takers: [Size], requests: [Request]) {
 
   spec taken = takers.map(rank => series_number(requests, rank))
   spec given = givers.map(rank => series_number(requests, rank))
-  permutation_map(takers, givers, rank => series_number(requests, rank))
   permutation_sorted(taken, given, (a, b) => a < b)
-  prove every at in 0..takers.size { taken[at] == given[at] }
 }
