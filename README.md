@@ -195,8 +195,10 @@ An edit costs what it would on a plain List. If it changes the size or a pin, th
 out again, without looking at the free items. In a list of a million items, that took about 0.3 µs
 for 10 pins, up to 0.25 ms for 1,000 and 1 to 16 ms for 10,000. At worst it's O(p²), as it is for pins
 that run backward from the end. So load many items with `new` or `replace_free`, and not one at a
-time. Pins can only be added singly, which took under 0.1 s for 1,000, and 3 to 50 s for 10,000.
-If there's a series, the pins that are beyond the list are also sorted, in O(p log p).
+time. Pins can only be added singly, which took up to 0.1 s for 1,000, and 3 to 50 s for 10,000.
+If there's a series, the pins that are beyond the list are also sorted. That added about 0.25 µs for
+10 pins, and up to 0.05 ms for 1,000. Nothing is sorted for a list with no series.
+
 A drop lays out the pins once, even if one of them then refuses it, and so does `check_drop`. A drag
 never does, but like `move_free` it's a removal and an insertion, so it took up to 1 ms for a million
 items.

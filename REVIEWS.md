@@ -1,5 +1,7 @@
 # Reviews
 
+The owner has since settled item 2 as built, had 5 and 6 fixed, and had README.md warn of 8 and 9.
+
 ## 2027-01-08, at 28aaa56
 
 **No bug was found.** All of this was tried from separate projects that import the package.
