@@ -73,7 +73,9 @@ The last two rows describe a pin as a `Pin`, which has its `id`, `place`, `prior
 `standing`. That's `:in_place`, `:too_short`, or `:outranked(id)` with the pin that has its place.
 `take_reports()` returns the pins that have been displaced, moved again or returned since you last
 called it, including any that was repinned to a place that it can't have. Call it after each edit to
-hear of every move, or after several for their net effect.
+hear of every move, or after several for their net effect. A displaced pin's moves are measured from
+the end that it counts from, so one that stays second to last isn't reported again as the list grows.
+It's reported again if its place or the reason changes, but not just for a new priority.
 
 A lookup or a removal returns none for what isn't there. Any other edit fails with a `Problem` if
 it's given a bad index or id, and then changes nothing.
@@ -179,6 +181,7 @@ failures are a `KeyProblem`, and change nothing.
 1. Where the feed repeats a key, the first counts, and the rest are skipped.
 2. A pinned item takes the feed's contents. The feed's other items become the free ones, in its order.
 3. If its key isn't in the feed, a kept pin stays, and a feed-bound one is removed with its item.
+   Should that key return, it's a free item.
 
 It returns the keys `added` and `skipped`, in the feed's order, and those `removed`, as they were
 displayed.
@@ -187,6 +190,8 @@ displayed.
 back with their stories. So if a fetch fails, skip the refresh, and don't pass it on as an empty feed.
 
 ## Cost
+
+The package is meant for lists of any length, with up to a few thousand pins.
 
 With p pins, `at`, `slot_at`, `free_before` and the position of a free item take O(log p) time,
 however long the list is. Finding a pin by its id takes O(p).
