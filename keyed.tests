@@ -423,3 +423,72 @@ test "a keyed series yields to a higher priority, and moves no other pin" {
   page = pinned_page("a", [("P", :front(9)), ("X", :back(0)), ("Y", :back(0)), ("Q", :front(10))])
   expect shown(page) == "a P Y Q X"
 }
+
+const tenth_to_twelfth: [(Str, Place)] = [("P", :front(9)), ("Q", :front(10)), ("R", :front(11))]
+
+test "unpinning the middle of a keyed series leaves that item in front of the other parts" {
+  var page = pinned_page("a b c", tenth_to_twelfth)
+  _ = page.take_reports()
+  expect page.unpin_key("Q") == 3 and shown(page) == "a b c Q P R"
+  expect news(edit page) == [("P", 4, :too_short)]
+}
+
+test "a part leaves its keyed series with a new priority, and rejoins it with the old one" {
+  var page = pinned_page("a b c", tenth_to_twelfth)
+  _ = page.take_reports()
+  page.pin_key("P", :front(9), 1)
+  expect shown(page) == "a b c Q R P"
+  expect news(edit page) == [("P", 5, :too_short), ("Q", 3, :too_short), ("R", 4, :too_short)]
+  page.pin_key("P", :front(9), 0)
+  expect shown(page) == "a b c P Q R"
+  expect news(edit page) == [("Q", 4, :too_short), ("R", 5, :too_short), ("P", 3, :too_short)]
+}
+
+test "a keyed drop that gives one part its place goes by how the series would be split" {
+  var page = pinned_page("a b", [("P", :front(5)), ("Q", :front(6)), ("R", :front(7))])
+  expect shown(page) == "a b P Q R"
+  _ = page.take_reports()
+  [p, q, r] = page.pins().map(pin => pin.id) else panic("there are three pins")
+  expect page.check_drop(3, "n") fails :position_held(3, q)
+  expect page.check_drop(4, "n") fails :position_held(4, r)
+  expect page.check_drop(5, "n") fails :position_held(5, p)
+  expect page.drop(2, "n", 0) == 2 and shown(page) == "a b n Q R P"
+  expect news(edit page) == [("P", 5, :in_place)]
+}
+
+test "a keyed series at each end leaves only the middle for a drop or a drag" {
+  var page =
+    pinned_page("", [("P", :front(9)), ("X", :back(9)), ("Q", :front(10)), ("Y", :back(10))])
+  expect shown(page) == "Y X P Q"
+  first = page.pins()[3].id
+  expect page.drop(2, "n", 0) == 0 and shown(page) == "Y X n P Q"
+  expect page.drag(2, 0) fails :position_held(0, first)
+}
+
+test "a refresh that takes a part out of a series leaves the rest in order" {
+  var page = pinned_page("a b c", tenth_to_twelfth)
+  _ = page.take_reports()
+  page.set_mark("Q", :feed_bound)
+  expect refreshed(edit page, "R c P c") == ("", "a b Q", "c")
+  expect shown(page) == "c P R"
+  expect news(edit page) == [("P", 1, :too_short), ("R", 2, :too_short)]
+}
+
+test "a refresh removes a dropped item too, and lists keys as they were dragged" {
+  var page = pinned_page("a b c", [("X", :back(0))])
+  page.drop(1, "n", 0)
+  page.drag(3, 0)
+  expect shown(page) == "c a n b X"
+  expect refreshed(edit page, "b d") == ("d", "c a n", "")
+  expect shown(page) == "b d X"
+}
+
+test "asking about a batch names a pinned key, until that item is unpinned" {
+  var page = page_of("a b")
+  page.pin_key("a", :front(0), mark: :feed_bound)
+  expect page.check_replace_free(stories("c a")) fails :duplicate_key("a")
+  expect page.check_replace_free([]) succeeds
+  page.unpin_key("a")
+  expect page.check_replace_free(stories("c a")) succeeds
+  expect shown(page) == "a b" and not page.has_key("c")
+}

@@ -549,3 +549,45 @@ test "putting a series in order moves no other pin" {
   list.add_pinned("Q", :front(10))
   expect shown(list) == "aPYQX"
 }
+
+test "unpinning the middle of a series leaves that item in front of the other parts" {
+  var list = series("abc", :front(9))
+  _ = list.take_reports()
+  expect list.unpin(list.pins()[1].id) == 3 and shown(list) == "abcQPR"
+  expect news(edit list) == [("P", 4, :too_short)]
+}
+
+test "a part leaves its series with a new priority, and rejoins it with the old one" {
+  var list = series("abc", :front(9))
+  _ = list.take_reports()
+  first = list.pins()[0].id
+  list.repin(first, :front(9), 1)
+  expect shown(list) == "abcQRP"
+  expect news(edit list) == [("P", 5, :too_short), ("Q", 3, :too_short), ("R", 4, :too_short)]
+  list.repin(first, :front(9), 0)
+  expect shown(list) == "abcPQR"
+  expect news(edit list) == [("Q", 4, :too_short), ("R", 5, :too_short), ("P", 3, :too_short)]
+}
+
+test "a drop that gives one part its place goes by how the series would be split" {
+  var list = series("ab", :front(5))
+  expect shown(list) == "abPQR"
+  _ = list.take_reports()
+  [p, q, r] = list.pins().map(pin => pin.id) else panic("there are three pins")
+  expect list.check_drop(3) fails :position_held(3, q)
+  expect list.check_drop(4) fails :position_held(4, r)
+  expect list.check_drop(5) fails :position_held(5, p)
+  expect list.drop(2, "n") == 2 and shown(list) == "abnQRP"
+  expect news(edit list) == [("P", 5, :in_place)]
+}
+
+test "a series at each end leaves only the middle for a drop or a drag" {
+  var list = letters("")
+  list.add_pinned("P", :front(9))
+  list.add_pinned("X", :back(9))
+  list.add_pinned("Q", :front(10))
+  first = list.add_pinned("Y", :back(10))
+  expect shown(list) == "YXPQ"
+  expect list.drop(2, "n") == 0 and shown(list) == "YXnPQ"
+  expect list.drag(2, 0) fails :position_held(0, first)
+}
