@@ -38,16 +38,17 @@ KeyProblem<K: Owned + Shown> is Shown {
 
 pub type KeyedList<K: Key + Copy + Owned, T: Owned> {
   internal readonly entries: PinList<Entry<K, T>>,
+  // These two are the index of keys. Each item's key is in just one of them, and a pinned item's
+  // has its pin's mark beside it.
   free_keys: Set<K>,
-  // The key of each pinned item, with its pin's mark.
-  internal readonly marks: Map<K, Mark>,
+  internal readonly pinned_keys: Map<K, Mark>,
 }
   // The index is never out of date, and each of its keys belongs to just one item.
   claim are_keys_of(@free_keys, @entries.free_items)
   claim every key: K {
-    @entries.pinned.count(pin => pin.item.key == key) == Int(@marks.has(key))
+    @entries.pinned.count(pin => pin.item.key == key) == Int(@pinned_keys.has(key))
   }
-  claim every key: K { not (@free_keys.has(key) and @marks.has(key)) }
+  claim every key: K { not (@free_keys.has(key) and @pinned_keys.has(key)) }
   // Unless it's meant to change their contents, no edit gives a key another item.
   claim every pub method except [get, at, find, replace_free, refresh] {
     (every entry in @entries.free_items {
@@ -82,14 +83,14 @@ pub fn KeyedList.new(take entries: List<Entry<K, T>> = []) -> KeyedList<K, T> fa
     identical(result.free_items(), old entries) and result.size() == old entries.size
   }
 
-  marks = Map<K, Mark>()
-  free_keys = distinct_keys(entries, marks)
-  KeyedList { entries: PinList.new(entries), free_keys, marks }
+  pinned_keys = Map<K, Mark>()
+  free_keys = distinct_keys(entries, pinned_keys)
+  KeyedList { entries: PinList.new(entries), free_keys, pinned_keys }
 }
 
 // Makes a list with no items. Unlike `new`, it has no failure to handle.
 pub fn KeyedList.empty() -> KeyedList<K, T> {
-  KeyedList { entries: PinList.new(), free_keys: Set(), marks: Map() }
+  KeyedList { entries: PinList.new(), free_keys: Set(), pinned_keys: Map() }
 }
 
 pub fn KeyedList.size(self) -> Size { @entries.size() }
@@ -127,7 +128,7 @@ pub fn KeyedList.key_of(self, slot: Slot) -> K? { copy (try @entries.get(slot)).
 pub fn KeyedList.key_at(self, position: Int) -> K? { copy (try @entries.at(position)).key }
 
 // Says whether any item has this key, without looking through the items.
-pub fn KeyedList.has_key(self, key: K) -> Bool { @free_keys.has(key) or @marks.has(key) }
+pub fn KeyedList.has_key(self, key: K) -> Bool { @free_keys.has(key) or @pinned_keys.has(key) }
 
 // Says which item has this key.
 pub fn KeyedList.slot_of(self, key: K) -> Slot? {
@@ -135,7 +136,7 @@ pub fn KeyedList.slot_of(self, key: K) -> Slot? {
   claim (result is not none) == @has_key(key)
   claim every slot: Slot { (result == slot) == (@key_of(slot) == key) }
 
-  if @marks.has(key) {
+  if @pinned_keys.has(key) {
     return :pinned((try @entries.pinned.first_where(pin => pin.item.key == key)).id)
   }
 
@@ -157,7 +158,7 @@ pub fn KeyedList.push_free(edit self, take key: K, take item: T) fails KeyProble
   claim if succeeds { identical(@find(old key), some(old item)) }
 
   if @has_key(key) { fail :duplicate_key(key) }
-  @free_keys.add(key)
+  @free_keys.put(key)
   @entries.push_free(Entry { key, item })
 }
 
@@ -170,7 +171,7 @@ pub fn KeyedList.insert_free(edit self, index: Int, take key: K, take item: T)
 
   if not 0 <= index <= @entries.free_items.size { fail Problem.no_such_index(index) }
   if @has_key(key) { fail KeyProblem<K>.duplicate_key(key) }
-  @free_keys.add(key)
+  @free_keys.put(key)
   @entries.insert_free(index, Entry { key, item })
 }
 
@@ -272,15 +273,15 @@ pub fn KeyedList.replace_free(
   take entries: List<Entry<K, T>>,
 ) -> ignorable List<Entry<K, T>> fails KeyProblem<K> {
   claim never panics
-  claim succeeds == can_be_free(old entries, @marks)
+  claim succeeds == can_be_free(old entries, @pinned_keys)
   claim if fails {
-    fails :duplicate_key(named) and is_first_clash(named, old entries, @marks)
+    fails :duplicate_key(named) and is_first_clash(named, old entries, @pinned_keys)
   }
 
   claim if fails { identical(self, old self) }
   claim if succeeds { identical(@free_items(), old entries) }
 
-  @free_keys = distinct_keys(entries, @marks)
+  @free_keys = distinct_keys(entries, @pinned_keys)
   @entries.replace_free(entries)
 }
 
@@ -288,14 +289,14 @@ pub fn KeyedList.replace_free(
 pub fn KeyedList.check_replace_free(self, entries: [Entry<K, T>]) fails KeyProblem<K> {
   claim never panics
 
-  _ = distinct_keys(entries, @marks)
+  _ = distinct_keys(entries, @pinned_keys)
 }
 
 pub fn KeyedList.remove(edit self, slot: Slot) -> Entry<K, T>? {
   entry = try @entries.remove(slot)
   match slot {
     :free(_) => _ = @free_keys.swap_remove(entry.key)
-    :pinned(_) => _ = @marks.swap_remove(entry.key)
+    :pinned(_) => _ = @pinned_keys.swap_remove(entry.key)
   }
 
   entry
@@ -330,7 +331,7 @@ pub fn KeyedList.add_pinned(
   }
 
   if @has_key(key) { fail :duplicate_key(key) }
-  @marks[key] = mark
+  @pinned_keys[key] = mark
   @entries.add_pinned(Entry { key, item }, place, priority)
 }
 
@@ -344,7 +345,7 @@ pub fn KeyedList.pin_free(
   key = @key_of(:free(index)) else fail :no_such_index(index)
   id = @entries.pin_free(index, place, priority)
   @free_keys.swap_remove(key)
-  @marks[key] = mark
+  @pinned_keys[key] = mark
   id
 }
 
@@ -353,13 +354,13 @@ pub fn KeyedList.repin(edit self, id: PinId, place: Place, priority: Int, mark: 
     fails Problem {
   key = @key_of(:pinned(id)) else fail :no_such_pin(id)
   @entries.repin(id, place, priority)
-  if mark is some(given) { @marks[key] = given }
+  if mark is some(given) { @pinned_keys[key] = given }
 }
 
 pub fn KeyedList.unpin(edit self, id: PinId) -> ignorable Int fails Problem {
   key = @key_of(:pinned(id)) else fail :no_such_pin(id)
   index = @entries.unpin(id)
-  @marks.swap_remove(key)
+  @pinned_keys.swap_remove(key)
   @free_keys.put(key)
   index
 }
@@ -410,13 +411,13 @@ pub fn KeyedList.unpin_key(edit self, key: K) -> ignorable Int fails KeyProblem<
 }
 
 // Returns the mark of the pin that holds the item with this key. It's none for a free item too.
-pub fn KeyedList.mark_of(self, key: K) -> Mark? { @marks.get(key) }
+pub fn KeyedList.mark_of(self, key: K) -> Mark? { @pinned_keys.get(key) }
 
 // Changes a pin's mark. That doesn't count as asking for its place again.
 pub fn KeyedList.set_mark(edit self, key: K, mark: Mark) fails KeyProblem<K> {
   if not @has_key(key) { fail :no_such_key(key) }
-  if not @marks.has(key) { fail :not_pinned(key) }
-  @marks[key] = mark
+  if not @pinned_keys.has(key) { fail :not_pinned(key) }
+  @pinned_keys[key] = mark
 }
 
 pub fn KeyedList.find_pin(self, id: PinId) -> Pin? { @entries.find_pin(id) }
@@ -437,14 +438,17 @@ pub fn KeyedList.refresh(edit self, take feed: List<Entry<K, T>>) -> ignorable R
       and @mark_of(key) == if @has_key(key) { (old self).mark_of(key) } else { none }
   }
 
-  claim identical(@free_items(), firsts(old feed).filter(entry => not (old @marks).has(entry.key)))
+  claim identical(
+    @free_items(),
+    firsts(old feed).filter(entry => not (old @pinned_keys).has(entry.key)),
+  )
 
   // Only its contents change in a pin that stays, so it has the same rank and the same news.
   claim identical(
     @entries.pinned,
     (old @entries.pinned)
       .map(pin => corrected(pin, contents(old feed, pin.item.key)))
-      .filter(pin => @marks.has(pin.item.key)),
+      .filter(pin => @pinned_keys.has(pin.item.key)),
   )
   claim result.added
     == firsts(old feed).filter(entry => not (old self).has_key(entry.key)).map(entry => entry.key)
@@ -452,8 +456,8 @@ pub fn KeyedList.refresh(edit self, take feed: List<Entry<K, T>>) -> ignorable R
   claim Layout.new.calls.size == 1
 
   SplitFeed { free, free_keys, corrections, added, skipped } = take @split(feed)
-  marks = @marks.filter((key, mark) => mark is :kept or corrections.has(key))
-  removed = @keys_outside(free_keys, marks)
+  pinned_keys = @pinned_keys.filter((key, mark) => mark is :kept or corrections.has(key))
+  removed = @keys_outside(free_keys, pinned_keys)
 
   proof no_key_is_repeated(self)
   correct_pinned(edit @entries, corrections)
@@ -463,15 +467,15 @@ pub fn KeyedList.refresh(edit self, take feed: List<Entry<K, T>>) -> ignorable R
   )
   spec pinned = @entries.pinned
   prove every key: K {
-    pinned.filter(pin => marks.has(pin.item.key)).count(pin => pin.item.key == key)
-      == Int(marks.has(key))
+    pinned.filter(pin => pinned_keys.has(pin.item.key)).count(pin => pin.item.key == key)
+      == Int(pinned_keys.has(key))
   } by {
-    count_after_filter(pinned, pin => marks.has(pin.item.key), pin => pin.item.key == key)
+    count_after_filter(pinned, pin => pinned_keys.has(pin.item.key), pin => pin.item.key == key)
   }
 
-  @entries.refill(free, entry => marks.has(entry.key))
+  @entries.refill(free, entry => pinned_keys.has(entry.key))
   @free_keys = free_keys
-  @marks = marks
+  @pinned_keys = pinned_keys
   Refreshed { added, removed, skipped }
 }
 
@@ -487,19 +491,19 @@ type SplitFeed<K: Key + Copy + Owned, T: Owned> {
 
 fn KeyedList.split(self, take feed: List<Entry<K, T>>) -> SplitFeed<K, T> {
   claim are_keys_of(result.free_keys, result.free)
-  claim identical(result.free, firsts(old feed).filter(entry => not @marks.has(entry.key)))
+  claim identical(result.free, firsts(old feed).filter(entry => not @pinned_keys.has(entry.key)))
   claim result.added
     == firsts(old feed).filter(entry => not @has_key(entry.key)).map(entry => entry.key)
   claim result.skipped == repeats(old feed)
   claim every key: K {
-    if @marks.has(key) {
+    if @pinned_keys.has(key) {
       identical(result.corrections.get(key), contents(old feed, key))
     }
   }
 
   claim every key: K {
-    result.free_keys.has(key) == (carries(old feed, key) and not @marks.has(key))
-      and result.corrections.has(key) == (carries(old feed, key) and @marks.has(key))
+    result.free_keys.has(key) == (carries(old feed, key) and not @pinned_keys.has(key))
+      and result.corrections.has(key) == (carries(old feed, key) and @pinned_keys.has(key))
   }
 
   var split = SplitFeed<K, T> {}
@@ -507,29 +511,29 @@ fn KeyedList.split(self, take feed: List<Entry<K, T>>) -> SplitFeed<K, T> {
     invariant are_keys_of(split.free_keys, split.free)
     invariant identical(
       split.free,
-      firsts((old feed)[..at]).filter(first => not @marks.has(first.key)),
+      firsts((old feed)[..at]).filter(first => not @pinned_keys.has(first.key)),
     )
     invariant split.added
       == firsts((old feed)[..at]).filter(first => not @has_key(first.key)).map(first => first.key)
     invariant split.skipped == repeats((old feed)[..at])
     invariant every key: K {
-      if @marks.has(key) {
+      if @pinned_keys.has(key) {
         identical(split.corrections.get(key), contents((old feed)[..at], key))
       }
     }
 
     invariant every key: K {
-      split.free_keys.has(key) == (carries((old feed)[..at], key) and not @marks.has(key))
-        and split.corrections.has(key) == (carries((old feed)[..at], key) and @marks.has(key))
+      split.free_keys.has(key) == (carries((old feed)[..at], key) and not @pinned_keys.has(key))
+        and split.corrections.has(key) == (carries((old feed)[..at], key) and @pinned_keys.has(key))
     }
 
     if split.free_keys.has(entry.key) or split.corrections.has(entry.key) {
       split.skipped.push(entry.key)
-    } else if @marks.has(entry.key) {
+    } else if @pinned_keys.has(entry.key) {
       _ = split.corrections.put(take entry.key, take entry.item)
     } else {
       if not @free_keys.has(entry.key) { split.added.push(entry.key) }
-      split.free_keys.add(entry.key)
+      split.free_keys.put(entry.key)
       split.free.push(entry)
     }
   }
@@ -538,10 +542,10 @@ fn KeyedList.split(self, take feed: List<Entry<K, T>>) -> SplitFeed<K, T> {
 }
 
 // Lists the keys that are in neither of these, as they're displayed.
-fn KeyedList.keys_outside(self, free_keys: Set<K>, marks: Map<K, Mark>) -> List<K> {
+fn KeyedList.keys_outside(self, free_keys: Set<K>, pinned_keys: Map<K, Mark>) -> List<K> {
   var keys = List<K>()
   @each((_, _, entry) => {
-    if not free_keys.has(entry.key) and not marks.has(entry.key) { keys.push(entry.key) }
+    if not free_keys.has(entry.key) and not pinned_keys.has(entry.key) { keys.push(entry.key) }
   })
 
   keys
@@ -586,23 +590,23 @@ fn keys_of<K: Key + Copy + Owned, T: Owned>(entries: [Entry<K, T>]) -> Set<K> {
   claim if entries.all_distinct(entry => entry.key) { are_keys_of(result, entries) }
 
   var keys = Set<K>()
-  for entry in entries { keys.add(entry.key) }
+  for entry in entries { keys.put(entry.key) }
   keys
 }
 
 // Returns the keys of these entries. It fails at the first that's repeated, or that a pin has.
 fn distinct_keys<K: Key + Copy + Owned, T: Owned>(
   entries: [Entry<K, T>],
-  marks: Map<K, Mark>,
+  pinned_keys: Map<K, Mark>,
 ) -> Set<K> fails KeyProblem<K> {
-  claim succeeds == can_be_free(entries, marks)
+  claim succeeds == can_be_free(entries, pinned_keys)
   claim if fails {
-    fails :duplicate_key(named) and is_first_clash(named, entries, marks)
+    fails :duplicate_key(named) and is_first_clash(named, entries, pinned_keys)
   }
 
   claim if succeeds { are_keys_of(result, entries) }
   claim if succeeds {
-    every key: K { not (result.has(key) and marks.has(key)) }
+    every key: K { not (result.has(key) and pinned_keys.has(key)) }
   }
 
   var keys = Set<K>()
@@ -610,26 +614,30 @@ fn distinct_keys<K: Key + Copy + Owned, T: Owned>(
     invariant are_keys_of(keys, entries[..at])
     invariant entries[..at].all_distinct(other => other.key)
 
-    if marks.has(entry.key) or not keys.add(entry.key) { fail :duplicate_key(entry.key) }
+    if pinned_keys.has(entry.key) or not keys.put(entry.key) { fail :duplicate_key(entry.key) }
   }
 
   keys
 }
 
 // Whether no two entries have the same key, and none has a pinned item's.
-spec fn can_be_free<K: Key + Owned, T: Owned>(entries: [Entry<K, T>], marks: Map<K, Mark>) -> Bool {
-  entries.all_distinct(entry => entry.key) and every entry in entries { not marks.has(entry.key) }
+spec fn can_be_free<K: Key + Owned, T: Owned>(
+  entries: [Entry<K, T>],
+  pinned_keys: Map<K, Mark>,
+) -> Bool {
+  entries.all_distinct(entry => entry.key)
+    and every entry in entries { not pinned_keys.has(entry.key) }
 }
 
 spec fn is_first_clash<K: Key + Owned, T: Owned>(
   key: K,
   entries: [Entry<K, T>],
-  marks: Map<K, Mark>,
+  pinned_keys: Map<K, Mark>,
 ) -> Bool {
   any at, entry in entries {
     entry.key == key
-      and can_be_free(entries[..at], marks)
-      and (marks.has(key) or carries(entries[..at], key))
+      and can_be_free(entries[..at], pinned_keys)
+      and (pinned_keys.has(key) or carries(entries[..at], key))
   }
 }
 

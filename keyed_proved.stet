@@ -69,8 +69,8 @@ pub fn a_second_refresh_changes_nothing(edit page: Page, feed: [Story]) -> Proof
   prove identical(page.free_items(), once.free_items()) by {
     filter_same(
       firsts(feed),
-      entry => not once.marks.has(entry.key),
-      entry => not (old page).marks.has(entry.key),
+      entry => not once.pinned_keys.has(entry.key),
+      entry => not (old page).pinned_keys.has(entry.key),
     )
   }
 
@@ -78,7 +78,7 @@ pub fn a_second_refresh_changes_nothing(edit page: Page, feed: [Story]) -> Proof
     identical(corrected(pin, contents(feed, pin.item.key)), pin)
   }
 
-  proof filter_all(once.entries.pinned, pin => page.marks.has(pin.item.key))
+  proof filter_all(once.entries.pinned, pin => page.pinned_keys.has(pin.item.key))
   prove identical(page.entries.pinned, once.entries.pinned)
   prove every position: Int { page.slot_at(position) == once.slot_at(position) }
 
