@@ -2,8 +2,13 @@
 //
 // It holds a PinList, which decides where everything goes, and keeps an index of the keys beside
 // it. A call that has no comment here does what PinList's call of that name does.
+//
+// `refresh` is in keyed_refresh.stet, the checks for keys that clash are in keyed_clashes.stet, and
+// the terms that the claims use are in keyed_specs.stet.
 
 pub module
+
+part keyed_clashes, keyed_refresh, keyed_specs
 
 must only panic explicitly
 
@@ -18,10 +23,6 @@ pub fn Entry.new(take key: K, take item: T) -> Entry<K, T> { Entry { key, item }
 // What a refresh does with a pin whose key isn't in the feed. A kept one stays, and a feed-bound
 // one is removed with its item.
 pub type Mark = kept | feed_bound
-
-// The keys that a refresh added, removed and skipped. Those removed are as they were displayed, and
-// the others are in the feed's order. A key is skipped once for each time that it's repeated.
-pub data Refreshed<K: Owned> { added: List<K>, removed: List<K>, skipped: List<K> }
 
 // A call that fails with one of these has changed nothing.
 pub type KeyProblem<K: Owned> = duplicate_key(K) | no_such_key(K) | not_pinned(K)
@@ -58,18 +59,6 @@ pub type KeyedList<K: Key + Copy + Owned, T: Owned> {
         if (old self).has_key(pin.item.key) { (old self).holds(pin.item) }
       }
   }
-
-spec fn KeyedList.holds(self, entry: Entry<K, T>) -> Bool {
-  (any other in @entries.free_items { identical(other, entry) })
-    or any pin in @entries.pinned { identical(pin.item, entry) }
-}
-
-// Whether each of these keys belongs to just one entry, and no entry has any other.
-spec fn are_keys_of<K: Key + Copy + Owned, T: Owned>(keys: Set<K>, entries: [Entry<K, T>]) -> Bool {
-  every key: K {
-    entries.count(entry => entry.key == key) == Int(keys.has(key))
-  }
-}
 
 // Makes a list of these items, with none of them pinned. It fails at the first repeat of a key.
 pub fn KeyedList.new(take entries: List<Entry<K, T>> = []) -> KeyedList<K, T> fails KeyProblem<K> {
@@ -219,12 +208,6 @@ pub fn KeyedList.check_drop(self, position: Int, key: K) -> ignorable Int
 
   @check_range_and_key(position, key)
   @entries.check_drop(position)
-}
-
-fn KeyedList.check_range_and_key(self, position: Int, key: K)
-    fails PositionProblem | KeyProblem<K> {
-  if not 0 <= position <= @size() { fail PositionProblem.no_such_position(position) }
-  if @has_key(key) { fail KeyProblem<K>.duplicate_key(key) }
 }
 
 pub fn KeyedList.drag(edit self, from: Int, to: Int) -> ignorable Int fails PositionProblem {
@@ -428,163 +411,6 @@ pub fn KeyedList.displaced(self) -> List<Pin> { @entries.displaced() }
 
 pub fn KeyedList.take_reports(edit self) -> List<Pin> { @entries.take_reports() }
 
-// Refills the list from a feed, as one edit. Where the feed repeats a key, the first counts. A
-// pinned item takes the feed's contents, and the feed's other items become the free ones. A pin
-// whose key isn't in the feed stays if it's kept, and is removed with its item if it's feed-bound.
-pub fn KeyedList.refresh(edit self, take feed: List<Entry<K, T>>) -> ignorable Refreshed<K> {
-  claim never panics
-  claim every key: K {
-    @has_key(key) == (carries(old feed, key) or (old self).mark_of(key) == :kept)
-      and @mark_of(key) == if @has_key(key) { (old self).mark_of(key) } else { none }
-  }
-
-  claim identical(
-    @free_items(),
-    firsts(old feed).filter(entry => not (old @pinned_keys).has(entry.key)),
-  )
-
-  // Only its contents change in a pin that stays, so it has the same rank and the same news.
-  claim identical(
-    @entries.pinned,
-    (old @entries.pinned)
-      .map(pin => corrected(pin, contents(old feed, pin.item.key)))
-      .filter(pin => @pinned_keys.has(pin.item.key)),
-  )
-  claim result.added
-    == firsts(old feed).filter(entry => not (old self).has_key(entry.key)).map(entry => entry.key)
-  claim result.skipped == repeats(old feed)
-  claim Layout.new.calls.size == 1
-
-  SplitFeed { free, free_keys, corrections, added, skipped } = take @split(feed)
-  pinned_keys = @pinned_keys.filter((key, mark) => mark is :kept or corrections.has(key))
-  removed = @keys_outside(free_keys, pinned_keys)
-
-  proof no_key_is_repeated(self)
-  correct_pinned(edit @entries, corrections)
-  prove identical(
-    @entries.pinned,
-    (old @entries.pinned).map(pin => corrected(pin, contents(old feed, pin.item.key))),
-  )
-  spec pinned = @entries.pinned
-  prove every key: K {
-    pinned.filter(pin => pinned_keys.has(pin.item.key)).count(pin => pin.item.key == key)
-      == Int(pinned_keys.has(key))
-  } by {
-    count_after_filter(pinned, pin => pinned_keys.has(pin.item.key), pin => pin.item.key == key)
-  }
-
-  @entries.refill(free, entry => pinned_keys.has(entry.key))
-  @free_keys = free_keys
-  @pinned_keys = pinned_keys
-  Refreshed { added, removed, skipped }
-}
-
-// The first item with each of a feed's keys is in `corrections` if that key is pinned, and
-// otherwise in `free`.
-type SplitFeed<K: Key + Copy + Owned, T: Owned> {
-  free: List<Entry<K, T>> = [],
-  free_keys: Set<K> = Set(),
-  corrections: Map<K, T> = Map(),
-  added: List<K> = [],
-  skipped: List<K> = [],
-}
-
-fn KeyedList.split(self, take feed: List<Entry<K, T>>) -> SplitFeed<K, T> {
-  claim are_keys_of(result.free_keys, result.free)
-  claim identical(result.free, firsts(old feed).filter(entry => not @pinned_keys.has(entry.key)))
-  claim result.added
-    == firsts(old feed).filter(entry => not @has_key(entry.key)).map(entry => entry.key)
-  claim result.skipped == repeats(old feed)
-  claim every key: K {
-    if @pinned_keys.has(key) {
-      identical(result.corrections.get(key), contents(old feed, key))
-    }
-  }
-
-  claim every key: K {
-    result.free_keys.has(key) == (carries(old feed, key) and not @pinned_keys.has(key))
-      and result.corrections.has(key) == (carries(old feed, key) and @pinned_keys.has(key))
-  }
-
-  var split = SplitFeed<K, T> {}
-  for at, entry in take feed {
-    invariant are_keys_of(split.free_keys, split.free)
-    invariant identical(
-      split.free,
-      firsts((old feed)[..at]).filter(first => not @pinned_keys.has(first.key)),
-    )
-    invariant split.added
-      == firsts((old feed)[..at]).filter(first => not @has_key(first.key)).map(first => first.key)
-    invariant split.skipped == repeats((old feed)[..at])
-    invariant every key: K {
-      if @pinned_keys.has(key) {
-        identical(split.corrections.get(key), contents((old feed)[..at], key))
-      }
-    }
-
-    invariant every key: K {
-      split.free_keys.has(key) == (carries((old feed)[..at], key) and not @pinned_keys.has(key))
-        and split.corrections.has(key) == (carries((old feed)[..at], key) and @pinned_keys.has(key))
-    }
-
-    if split.free_keys.has(entry.key) or split.corrections.has(entry.key) {
-      split.skipped.push(entry.key)
-    } else if @pinned_keys.has(entry.key) {
-      _ = split.corrections.put(take entry.key, take entry.item)
-    } else {
-      if not @free_keys.has(entry.key) { split.added.push(entry.key) }
-      split.free_keys.put(entry.key)
-      split.free.push(entry)
-    }
-  }
-
-  split
-}
-
-// Lists the keys that are in neither of these, as they're displayed.
-fn KeyedList.keys_outside(self, free_keys: Set<K>, pinned_keys: Map<K, Mark>) -> List<K> {
-  var keys = List<K>()
-  @each((_, _, entry) => {
-    if not free_keys.has(entry.key) and not pinned_keys.has(entry.key) { keys.push(entry.key) }
-  })
-
-  keys
-}
-
-fn correct_pinned<K: Key + Copy + Owned, T: Owned>(
-  edit entries: PinList<Entry<K, T>>,
-  take corrections: Map<K, T>,
-) {
-  proved require entries.pinned.all_distinct(pin => pin.item.key)
-  claim never panics
-  claim entries.pinned.size == old entries.pinned.size
-  claim every rank, pin in old entries.pinned {
-    identical(entries.pinned[rank], corrected(pin, (old corrections).get(pin.item.key)))
-  }
-
-  claim every key: K {
-    entries.pinned.count(pin => pin.item.key == key)
-      == (old entries.pinned).count(pin => pin.item.key == key)
-  }
-
-  for rank in 0..entries.pinned.size {
-    invariant every other, pin in old entries.pinned {
-      if other < rank {
-        identical(entries.pinned[other], corrected(pin, (old corrections).get(pin.item.key)))
-      } else {
-        identical(entries.pinned[other], pin)
-          and identical(corrections.get(pin.item.key), (old corrections).get(pin.item.key))
-      }
-    }
-
-    edit entry = entries.pinned_item(rank) else stale_index()
-    if take corrections.swap_remove(entry.key) is some(item) { entry.item = item }
-  }
-}
-
-// The `never panics` claims prove that nothing gets here.
-fn stale_index() -> never { panic("the index of keys doesn't match the list's items") }
-
 fn keys_of<K: Key + Copy + Owned, T: Owned>(entries: [Entry<K, T>]) -> Set<K> {
   claim every key: K { result.has(key) == carries(entries, key) }
   claim if entries.all_distinct(entry => entry.key) { are_keys_of(result, entries) }
@@ -594,109 +420,5 @@ fn keys_of<K: Key + Copy + Owned, T: Owned>(entries: [Entry<K, T>]) -> Set<K> {
   keys
 }
 
-// Returns the keys of these entries. It fails at the first that's repeated, or that a pin has.
-fn distinct_keys<K: Key + Copy + Owned, T: Owned>(
-  entries: [Entry<K, T>],
-  pinned_keys: Map<K, Mark>,
-) -> Set<K> fails KeyProblem<K> {
-  claim succeeds == can_be_free(entries, pinned_keys)
-  claim if fails {
-    fails :duplicate_key(named) and is_first_clash(named, entries, pinned_keys)
-  }
-
-  claim if succeeds { are_keys_of(result, entries) }
-  claim if succeeds {
-    every key: K { not (result.has(key) and pinned_keys.has(key)) }
-  }
-
-  var keys = Set<K>()
-  for at, entry in entries {
-    invariant are_keys_of(keys, entries[..at])
-    invariant entries[..at].all_distinct(other => other.key)
-
-    if pinned_keys.has(entry.key) or not keys.put(entry.key) { fail :duplicate_key(entry.key) }
-  }
-
-  keys
-}
-
-// Whether no two entries have the same key, and none has a pinned item's.
-spec fn can_be_free<K: Key + Owned, T: Owned>(
-  entries: [Entry<K, T>],
-  pinned_keys: Map<K, Mark>,
-) -> Bool {
-  entries.all_distinct(entry => entry.key)
-    and every entry in entries { not pinned_keys.has(entry.key) }
-}
-
-spec fn is_first_clash<K: Key + Owned, T: Owned>(
-  key: K,
-  entries: [Entry<K, T>],
-  pinned_keys: Map<K, Mark>,
-) -> Bool {
-  any at, entry in entries {
-    entry.key == key
-      and can_be_free(entries[..at], pinned_keys)
-      and (pinned_keys.has(key) or carries(entries[..at], key))
-  }
-}
-
-// Whether any of these entries has this key.
-internal spec fn carries<K: Key + Owned, T: Owned>(entries: [Entry<K, T>], key: K) -> Bool {
-  any entry in entries { entry.key == key }
-}
-
-// The item of the first entry that has this key.
-internal spec fn contents<K: Key + Owned, T: Owned>(entries: [Entry<K, T>], key: K) -> T? {
-  entries[try entries.find_where(entry => entry.key == key)].item
-}
-
-// The first entry with each key, in order.
-internal spec fn firsts<K: Key + Owned, T: Owned>(feed: [Entry<K, T>]) -> [Entry<K, T>] {
-  claim every entry in result { identical(contents(feed, entry.key), some(entry.item)) }
-
-  last = feed.last() else return []
-  earlier = feed[..feed.size - 1]
-  if carries(earlier, last.key) { firsts(earlier) } else { firsts(earlier) + [last] }
-}
-
-// The keys of all the other entries, in order.
-spec fn repeats<K: Key + Owned, T: Owned>(feed: [Entry<K, T>]) -> [K] {
-  last = feed.last() else return []
-  earlier = feed[..feed.size - 1]
-  if carries(earlier, last.key) { repeats(earlier) + [last.key] } else { repeats(earlier) }
-}
-
-internal spec fn corrected<K: Owned, T: Owned>(
-  pin: Pinned<Entry<K, T>>,
-  item: T?,
-) -> Pinned<Entry<K, T>> {
-  Pinned { ..pin, item: Entry { key: pin.item.key, item: item else pin.item.item } }
-}
-
-proof fn count_after_filter<Item: Exact>(
-  items: [Item],
-  keep: fn(Item) -> Bool,
-  counts: fn(Item) -> Bool,
-) {
-  claim items.filter(keep).count(counts) == items.count(item => keep(item) and counts(item))
-}
-
-proof fn no_key_is_repeated<K: Key + Copy + Owned, T: Owned>(list: KeyedList<K, T>) {
-  spec free = list.entries.free_items
-  spec pinned = list.entries.pinned
-
-  claim free.all_distinct(entry => entry.key) and pinned.all_distinct(pin => pin.item.key)
-
-  prove every later, entry in free {
-    every earlier in 0..later { free[earlier].key != entry.key }
-  } by {
-    prove free.count(other => other.key == entry.key) <= 1
-  }
-
-  prove every later, pin in pinned {
-    every earlier in 0..later { pinned[earlier].item.key != pin.item.key }
-  } by {
-    prove pinned.count(other => other.item.key == pin.item.key) <= 1
-  }
-}
+// The `never panics` claims prove that nothing gets here.
+fn stale_index() -> never { panic("the index of keys doesn't match the list's items") }
