@@ -1,6 +1,8 @@
 // Like proved.stet, for the rules about keys and refreshing.
 
-import ./keyed { Entry, KeyProblem, KeyedList, Mark, carries, contents, corrected, firsts }
+import ./keyed {
+  Entry, KeyProblem, KeyedList, Mark, carries, contents, with_fresh_contents, firsts,
+}
 import ./pinlist { PinId, Place, PositionProblem, Slot }
 
 pub type Story = Entry<Text, Int>
@@ -75,7 +77,7 @@ pub fn a_second_refresh_changes_nothing(edit page: Page, feed: [Story]) -> Proof
   }
 
   prove every pin in once.entries.pinned {
-    identical(corrected(pin, contents(feed, pin.item.key)), pin)
+    identical(with_fresh_contents(pin, contents(feed, pin.item.key)), pin)
   }
 
   proof filter_all(once.entries.pinned, pin => page.pinned_keys.has(pin.item.key))

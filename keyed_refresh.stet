@@ -25,7 +25,7 @@ pub fn KeyedList.refresh(edit self, take feed: List<Entry<K, T>>) -> ignorable R
   claim identical(
     @entries.pinned,
     (old @entries.pinned)
-      .map(pin => corrected(pin, contents(old feed, pin.item.key)))
+      .map(pin => with_fresh_contents(pin, contents(old feed, pin.item.key)))
       .filter(pin => @pinned_keys.has(pin.item.key)),
   )
   claim result.added
@@ -33,15 +33,15 @@ pub fn KeyedList.refresh(edit self, take feed: List<Entry<K, T>>) -> ignorable R
   claim result.skipped == repeats(old feed)
   claim Layout.new.calls.size == 1
 
-  SplitFeed { free, free_keys, corrections, added, skipped } = take @split(feed)
-  pinned_keys = @pinned_keys.filter((key, mark) => mark is :kept or corrections.has(key))
-  removed = @keys_outside(free_keys, pinned_keys)
+  SplitFeed { free, free_keys, fresh_contents, added, skipped } = take @split_feed(feed)
+  pinned_keys = @pinned_keys.filter((key, mark) => mark is :kept or fresh_contents.has(key))
+  removed = @removed_keys(free_keys, pinned_keys)
 
   proof no_key_is_repeated(self)
-  correct_pinned(edit @entries, corrections)
+  give_fresh_contents(edit @entries, fresh_contents)
   prove identical(
     @entries.pinned,
-    (old @entries.pinned).map(pin => corrected(pin, contents(old feed, pin.item.key))),
+    (old @entries.pinned).map(pin => with_fresh_contents(pin, contents(old feed, pin.item.key))),
   )
   spec pinned = @entries.pinned
   prove every key: K {
@@ -57,17 +57,19 @@ pub fn KeyedList.refresh(edit self, take feed: List<Entry<K, T>>) -> ignorable R
   Refreshed { added, removed, skipped }
 }
 
-// The first item with each of a feed's keys is in `corrections` if that key is pinned, and
-// otherwise in `free`.
+// A feed, split by where each of its entries goes. Only the first with each key counts.
 type SplitFeed<K: Key + Copy + Owned, T: Owned> {
+  // The list's new free items, and their keys.
   free: List<Entry<K, T>> = [],
   free_keys: Set<K> = Set(),
-  corrections: Map<K, T> = Map(),
+  // The contents that the feed gives to pinned items.
+  fresh_contents: Map<K, T> = Map(),
+  // These two are as in `Refreshed`.
   added: List<K> = [],
   skipped: List<K> = [],
 }
 
-fn KeyedList.split(self, take feed: List<Entry<K, T>>) -> SplitFeed<K, T> {
+fn KeyedList.split_feed(self, take feed: List<Entry<K, T>>) -> SplitFeed<K, T> {
   claim are_keys_of(result.free_keys, result.free)
   claim identical(result.free, firsts(old feed).filter(entry => not @pinned_keys.has(entry.key)))
   claim result.added
@@ -75,13 +77,13 @@ fn KeyedList.split(self, take feed: List<Entry<K, T>>) -> SplitFeed<K, T> {
   claim result.skipped == repeats(old feed)
   claim every key: K {
     if @pinned_keys.has(key) {
-      identical(result.corrections.get(key), contents(old feed, key))
+      identical(result.fresh_contents.get(key), contents(old feed, key))
     }
   }
 
   claim every key: K {
     result.free_keys.has(key) == (carries(old feed, key) and not @pinned_keys.has(key))
-      and result.corrections.has(key) == (carries(old feed, key) and @pinned_keys.has(key))
+      and result.fresh_contents.has(key) == (carries(old feed, key) and @pinned_keys.has(key))
   }
 
   var split = SplitFeed<K, T> {}
@@ -96,19 +98,20 @@ fn KeyedList.split(self, take feed: List<Entry<K, T>>) -> SplitFeed<K, T> {
     invariant split.skipped == repeats((old feed)[..at])
     invariant every key: K {
       if @pinned_keys.has(key) {
-        identical(split.corrections.get(key), contents((old feed)[..at], key))
+        identical(split.fresh_contents.get(key), contents((old feed)[..at], key))
       }
     }
 
     invariant every key: K {
       split.free_keys.has(key) == (carries((old feed)[..at], key) and not @pinned_keys.has(key))
-        and split.corrections.has(key) == (carries((old feed)[..at], key) and @pinned_keys.has(key))
+        and split.fresh_contents.has(key)
+          == (carries((old feed)[..at], key) and @pinned_keys.has(key))
     }
 
-    if split.free_keys.has(entry.key) or split.corrections.has(entry.key) {
+    if split.free_keys.has(entry.key) or split.fresh_contents.has(entry.key) {
       split.skipped.push(entry.key)
     } else if @pinned_keys.has(entry.key) {
-      _ = split.corrections.put(take entry.key, take entry.item)
+      _ = split.fresh_contents.put(take entry.key, take entry.item)
     } else {
       if not @free_keys.has(entry.key) { split.added.push(entry.key) }
       split.free_keys.put(entry.key)
@@ -119,8 +122,8 @@ fn KeyedList.split(self, take feed: List<Entry<K, T>>) -> SplitFeed<K, T> {
   split
 }
 
-// Lists the keys that are in neither of these, as they're displayed.
-fn KeyedList.keys_outside(self, free_keys: Set<K>, pinned_keys: Map<K, Mark>) -> List<K> {
+// Lists the keys that a refresh removes, as they're displayed. It's given those that will be left.
+fn KeyedList.removed_keys(self, free_keys: Set<K>, pinned_keys: Map<K, Mark>) -> List<K> {
   var keys = List<K>()
   @each((_, _, entry) => {
     if not free_keys.has(entry.key) and not pinned_keys.has(entry.key) { keys.push(entry.key) }
@@ -129,15 +132,19 @@ fn KeyedList.keys_outside(self, free_keys: Set<K>, pinned_keys: Map<K, Mark>) ->
   keys
 }
 
-fn correct_pinned<K: Key + Copy + Owned, T: Owned>(
+// Gives each pinned item its fresh contents, if there are any for its key.
+fn give_fresh_contents<K: Key + Copy + Owned, T: Owned>(
   edit entries: PinList<Entry<K, T>>,
-  take corrections: Map<K, T>,
+  take fresh_contents: Map<K, T>,
 ) {
   proved require entries.pinned.all_distinct(pin => pin.item.key)
   claim never panics
   claim entries.pinned.size == old entries.pinned.size
   claim every rank, pin in old entries.pinned {
-    identical(entries.pinned[rank], corrected(pin, (old corrections).get(pin.item.key)))
+    identical(
+      entries.pinned[rank],
+      with_fresh_contents(pin, (old fresh_contents).get(pin.item.key)),
+    )
   }
 
   claim every key: K {
@@ -148,14 +155,17 @@ fn correct_pinned<K: Key + Copy + Owned, T: Owned>(
   for rank in 0..entries.pinned.size {
     invariant every other, pin in old entries.pinned {
       if other < rank {
-        identical(entries.pinned[other], corrected(pin, (old corrections).get(pin.item.key)))
+        identical(
+          entries.pinned[other],
+          with_fresh_contents(pin, (old fresh_contents).get(pin.item.key)),
+        )
       } else {
         identical(entries.pinned[other], pin)
-          and identical(corrections.get(pin.item.key), (old corrections).get(pin.item.key))
+          and identical(fresh_contents.get(pin.item.key), (old fresh_contents).get(pin.item.key))
       }
     }
 
     edit entry = entries.pinned_item(rank) else stale_index()
-    if take corrections.swap_remove(entry.key) is some(item) { entry.item = item }
+    if take fresh_contents.swap_remove(entry.key) is some(item) { entry.item = item }
   }
 }

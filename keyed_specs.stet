@@ -89,7 +89,8 @@ spec fn repeats<K: Key + Owned, T: Owned>(feed: [Entry<K, T>]) -> [K] {
   if carries(earlier, last.key) { repeats(earlier) + [last.key] } else { repeats(earlier) }
 }
 
-internal spec fn corrected<K: Owned, T: Owned>(
+// The pin with this item in place of its own, or as it was if there's none.
+internal spec fn with_fresh_contents<K: Owned, T: Owned>(
   pin: Pinned<Entry<K, T>>,
   item: T?,
 ) -> Pinned<Entry<K, T>> {
