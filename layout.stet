@@ -1,7 +1,7 @@
 // Decides where each pin is shown. That depends only on the list's size and on what the pins ask
 // for, and not on where they were before, so a pin returns as soon as it can.
 
-import ./place { Request, is_nearer, nearest_open, offset_of, position_for }
+import ./place { Request, is_beyond, is_nearer, nearest_open, position_for }
 import ./seating { Seating }
 import ./series { has_series, has_series_in_order, may_choose_first, order_series }
 
@@ -57,12 +57,14 @@ pub fn Layout.new(take requests: List<Request>, size: Size) -> Layout {
 
   // The pins that can have their places get them before any other is moved. Otherwise a displaced
   // pin could land on a weaker pin's place, to which it has no claim.
-  var seating = seat_entitled(requests, size), positions = List<Size>(), is_too_short = false
+  var seating = seat_entitled(requests, size), positions = List<Size>()
   spec entitled = seating
+  is_any_displaced = seating.held_count() < requests.size
+  prove is_any_displaced or entitled_count(requests, size, 0, requests.size) == requests.size
+  prove is_any_displaced or every rank in 0..requests.size { is_entitled(requests, size, rank) }
   positions.reserve(requests.size)
   for rank, request in requests {
     invariant positions.size == rank
-    invariant is_too_short or every done in 0..rank { offset_of(requests[done].place) < size }
     invariant every done, position in positions {
       position < size and seating.holder(position) == done
     }
@@ -107,11 +109,11 @@ pub fn Layout.new(take requests: List<Request>, size: Size) -> Layout {
       position = nearest_open(seating, request.place, size)
       seating.hold(position, rank)
       positions.push(position)
-      if not 0 <= wanted < size { is_too_short = true }
     }
   }
 
-  if is_too_short and has_series(requests, size) {
+  // Only displaced pins can be in a series, so most lists needn't even look for one.
+  if is_any_displaced and has_series(requests, size) {
     order_series(edit positions, edit seating, requests, size)
   }
 
@@ -126,8 +128,9 @@ fn seat_entitled(requests: [Request], size: Size) -> Seating {
   for rank, request in requests {
     invariant has_seated_entitled(seating, requests, size, rank)
 
+    if is_beyond(request.place, size) { continue }
     wanted = position_for(request.place, size)
-    if 0 <= wanted < size and seating.holder(wanted) is none { seating.hold(wanted, rank) }
+    if seating.holder(wanted) is none { seating.hold(wanted, rank) }
   }
 
   seating

@@ -28,6 +28,13 @@ pub fn offset_of(place: Place) -> Size {
   }
 }
 
+// Whether a list of this size is too short to have a place.
+pub fn is_beyond(place: Place, size: Size) -> Bool {
+  claim result == not 0 <= position_for(place, size) < size
+
+  offset_of(place) >= size
+}
+
 // Names a position as a place that counts from the same end as this one.
 pub fn from_same_end(place: Place, position: Size, size: Size) -> Place {
   require position < size

@@ -8,6 +8,9 @@ expect position_for(:front(2), 5) == 2
 expect position_for(:back(0), 5) == 4
 expect position_for(:back(5), 5) == -1
 
+expect not is_beyond(:front(4), 5) and not is_beyond(:back(4), 5)
+expect is_beyond(:front(5), 5) and is_beyond(:back(5), 5)
+
 test "the nearer side wins" {
   expect nearest([2, 3], :front(2), 7) == 1
   expect nearest([3, 4], :back(2), 7) == 5

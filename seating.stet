@@ -23,6 +23,18 @@ pub fn Seating.new(capacity: Size = 0) -> Seating {
   Seating { seats }
 }
 
+// Counts the positions that pins hold.
+pub fn Seating.held_count(self) -> Size {
+  claim every end: Int {
+    @open_before(end) == end - result or any position: Int {
+      position >= end and @holder(position) is not none
+    }
+  }
+
+  prove every seat in @seats { @holder(seat.position) is not none }
+  @seats.size
+}
+
 fn Seating.held_before(self, position: Int) -> Size {
   claim result <= @seats.size and result <= max(position, 0)
   claim every i, seat in @seats { (seat.position < position) == (i < result) }

@@ -3,7 +3,7 @@
 //
 // A pin is known here by its rank, which indexes the requests and the positions.
 
-import ./place { Request, from_same_end, offset_of }
+import ./place { Request, from_same_end, is_beyond, offset_of }
 import ./seating { Seating }
 
 // Whether any two pins are in a series. It allocates nothing, so other lists don't pay for sorting.
@@ -15,7 +15,7 @@ pub fn has_series(requests: [Request], size: Size) -> Bool {
   // Priorities never rise with rank, so it's enough to remember the last one beyond each end.
   var last_front: Int? = none, last_back: Int? = none
   for request in requests {
-    if offset_of(request.place) < size { continue }
+    if not is_beyond(request.place, size) { continue }
     edit last = if request.place is :front(_) { last_front } else { last_back }
     if last is some(priority) and priority <= request.priority { return true }
     last = request.priority
@@ -80,7 +80,7 @@ fn ranks_beyond(requests: [Request], size: Size) -> List<Size> {
   }
 
   ranks: List<Size> = List.filled_by(requests.size, rank => rank)
-  ranks.filter(rank => offset_of(requests[rank].place) >= size)
+  ranks.filter(rank => is_beyond(requests[rank].place, size))
 }
 
 // Sorts pins by their series, and then by how far they're shown from the end that they count from.
