@@ -26,9 +26,8 @@ pub fn Seating.new(capacity: Size = 0) -> Seating {
 // Counts the positions that pins hold.
 pub fn Seating.held_count(self) -> Size {
   claim every end: Int {
-    @open_before(end) == end - result or any position: Int {
-      position >= end and @holder(position) is not none
-    }
+    @open_before(end) == end - result
+      or any position: Int { position >= end and @holder(position) is not none }
   }
 
   prove every seat in @seats { @holder(seat.position) is not none }

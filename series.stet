@@ -47,19 +47,25 @@ pub fn order_series(
   }
 
   beyond = ranks_beyond(requests, size)
-  givers = sorted_by_position(beyond, requests, positions, size)
-  takers = sorted_by_place(beyond, requests)
-  proof series_line_up(givers, takers, requests)
+
+  // Both lists have the same pins, and each series fills the same stretch of both. So if a page
+  // ends in R Q P, and their places are in the order P Q R, P takes the position that R gives up.
+  as_shown = sorted_within_series(beyond, requests, rank => {
+    offset_of(from_same_end(requests[rank].place, positions[rank], size))
+  })
+
+  as_asked = sorted_within_series(beyond, requests, rank => offset_of(requests[rank].place))
+  proof series_line_up(as_shown, as_asked, requests)
   prove every rank in 0..requests.size {
-    if offset_of(requests[rank].place) >= size { takers.has(rank) }
+    if offset_of(requests[rank].place) >= size { as_asked.has(rank) }
   }
 
-  trade_positions(edit positions, edit seating, givers, takers, size)
+  trade_positions(edit positions, edit seating, givers: as_shown, takers: as_asked, size)
 
-  // Within a series, the pins now run away from their own end in the order of `takers`.
-  prove every later, one in takers {
+  // Within a series, the pins now run away from their own end in the order of `as_asked`.
+  prove every later, one in as_asked {
     every earlier in 0..later {
-      other = takers[earlier]
+      other = as_asked[earlier]
       if are_in_series(requests, size, one, other) {
         (positions[other] < positions[one]) == (requests[one].place is :front(_))
           and positions[other] != positions[one]
@@ -83,49 +89,26 @@ fn ranks_beyond(requests: [Request], size: Size) -> List<Size> {
   ranks.filter(rank => is_beyond(requests[rank].place, size))
 }
 
-// Sorts pins by their series, and then by how far they're shown from the end that they count from.
-fn sorted_by_position(
-  ranks: [Size],
+// Sorts pins by their series, and within each by a distance from the end that they count from. Of
+// two at the same distance, the stronger is last, which is nearer to its place.
+fn sorted_within_series(
+  take ranks: List<Size>,
   requests: [Request],
-  positions: [Size],
-  size: Size,
+  distance: fn(Size) -> Size,
 ) -> List<Size> {
-  proved require positions.size == requests.size and positions.all(position => position < size)
   proved require ranks.all(rank => rank < requests.size)
-  claim is_permutation(result, ranks) and is_grouped(result, requests)
+  claim is_permutation(result, old ranks) and is_grouped(result, requests)
   claim every later, one in result {
     every other in result[..later] {
-      if series_number(requests, one) == series_number(requests, other) {
-        if requests[one].place is :front(_) {
-          positions[other] <= positions[one]
-        } else {
-          positions[other] >= positions[one]
-        }
+      if series_key(requests, one) == series_key(requests, other) {
+        (distance(other), one) <= (distance(one), other)
       }
     }
   }
 
   ranks.sorted_by(rank => {
     Request { place, priority } = requests[rank]
-    (priority, place is :front(_), offset_of(from_same_end(place, positions[rank], size)))
-  })
-}
-
-// Likewise, by how far their places are from that end. Of two with one place, the stronger is last.
-fn sorted_by_place(ranks: [Size], requests: [Request]) -> List<Size> {
-  proved require ranks.all(rank => rank < requests.size)
-  claim is_permutation(result, ranks) and is_grouped(result, requests)
-  claim every later, one in result {
-    every other in result[..later] {
-      if series_number(requests, one) == series_number(requests, other) {
-        (offset_of(requests[other].place), one) <= (offset_of(requests[one].place), other)
-      }
-    }
-  }
-
-  ranks.sorted_by(rank => {
-    Request { place, priority } = requests[rank]
-    (priority, place is :front(_), offset_of(place), -rank)
+    (priority, place is :front(_), distance(rank), -rank)
   })
 }
 
@@ -221,28 +204,28 @@ pub spec fn has_series_in_order(requests: [Request], size: Size, positions: [Siz
   }
 }
 
-// Numbers the series in the order that both sorts put them in.
-spec fn series_number(requests: [Request], rank: Int) -> Int {
-  request = requests.get(rank) else return 0
-  2 * request.priority + if request.place is :front(_) { 1 } else { 0 }
+// A pin's priority, and whether it counts from the front. The pins of a series have the same key.
+spec fn series_key(requests: [Request], rank: Int) -> (Int, Bool) {
+  request = requests.get(rank) else return (0, false)
+  (request.priority, request.place is :front(_))
 }
 
+// Whether these pins are in the order of their keys, so that each series is together.
 spec fn is_grouped(ranks: [Size], requests: [Request]) -> Bool {
   every later, rank in ranks {
     every earlier in 0..later {
-      series_number(requests, ranks[earlier]) <= series_number(requests, rank)
+      series_key(requests, ranks[earlier]) <= series_key(requests, rank)
     }
   }
 }
 
 // However each series is sorted, it fills the same stretch of the list.
-proof fn series_line_up(givers: [Size], takers: [Size], requests: [Request]) {
-  require is_permutation(takers, givers), is_grouped(givers, requests), is_grouped(takers, requests)
-  claim takers.size == givers.size and every at, rank in takers {
-    series_number(requests, rank) == series_number(requests, givers[at])
-  }
+proof fn series_line_up(one: [Size], other: [Size], requests: [Request]) {
+  require is_permutation(other, one), is_grouped(one, requests), is_grouped(other, requests)
+  claim other.size == one.size
+    and every at, rank in other { series_key(requests, rank) == series_key(requests, one[at]) }
 
-  spec taken = takers.map(rank => series_number(requests, rank))
-  spec given = givers.map(rank => series_number(requests, rank))
-  permutation_sorted(taken, given, (a, b) => a < b)
+  spec other_keys = other.map(rank => series_key(requests, rank))
+  spec keys = one.map(rank => series_key(requests, rank))
+  permutation_sorted(other_keys, keys, (a, b) => a < b)
 }
