@@ -1,7 +1,7 @@
 // Decides where each pin is shown. That depends only on the list's size and on what the pins ask
 // for, and not on where they were before, so a pin returns as soon as it can.
 
-import ./place { Request, is_beyond, is_nearer, nearest_open, position_for }
+import ./place { Request, are_strongest_first, is_beyond, is_nearer, nearest_open, position_for }
 import ./seating { Seating }
 import ./series { has_series, has_series_in_order, may_choose_first, order_series }
 
@@ -50,7 +50,7 @@ pub type Layout {
 
 // Lays out pins that make these requests, strongest first, in a list of `size` items in all.
 pub fn Layout.new(take requests: List<Request>, size: Size) -> Layout {
-  proved require requests.size <= size
+  proved require requests.size <= size and are_strongest_first(requests)
   claim result.size == size and result.requests == old requests
   claim never panics
   claim terminates

@@ -413,6 +413,7 @@ pub fn PinList.replace_free(edit self, take items: List<T>) -> ignorable List<T>
 internal fn PinList.refill(edit self, take items: List<T>, keep: fn(T) -> Bool) {
   claim identical(@free_items, old items)
   claim identical(@pinned, (old @pinned).filter(pin => keep(pin.item)))
+  claim Layout.new.calls.size == 1
 
   @pinned.retain(pin => keep(pin.item))
   @free_items = items
@@ -673,6 +674,8 @@ fn stale_layout() -> never { panic("the layout doesn't match the list's items") 
 internal fn out_of_ids() -> never { panic("the list has used up its pin ids") }
 
 fn lay_out<T: Owned>(pinned: [Pinned<T>], free_items: [T]) -> Layout {
+  proved require places.are_strongest_first(requests_of(pinned))
+
   Layout.new(requests_of(pinned), free_items.size + pinned.size)
 }
 

@@ -9,6 +9,13 @@ pub type Place = front(Size) | back(Size)
 // What a pin asks for.
 pub data Request { place: Place, priority: Int }
 
+// Whether no request has a higher priority than one before it.
+pub spec fn are_strongest_first(requests: [Request]) -> Bool {
+  every rank, request in requests {
+    every stronger in 0..rank { requests[stronger].priority >= request.priority }
+  }
+}
+
 // Returns the position that a place names in a list of this size. If the list is too short to have
 // the place, that's outside `0..size`.
 pub fn position_for(place: Place, size: Size) -> Int {

@@ -3,21 +3,28 @@
 //
 // A pin is known here by its rank, which indexes the requests and the positions.
 
-import ./place { Request, from_same_end, is_beyond, offset_of }
+import ./place { Request, are_strongest_first, from_same_end, is_beyond, offset_of }
 import ./seating { Seating }
 
 // Whether any two pins are in a series. It allocates nothing, so other lists don't pay for sorting.
 pub fn has_series(requests: [Request], size: Size) -> Bool {
-  claim result or every weaker in 0..requests.size {
-    every stronger in 0..weaker { not are_in_series(requests, size, stronger, weaker) }
+  proved require are_strongest_first(requests)
+  claim result == any weaker in 0..requests.size {
+    any stronger in 0..weaker { are_in_series(requests, size, stronger, weaker) }
   }
 
   // Priorities never rise with rank, so it's enough to remember the last one beyond each end.
   var last_front: Int? = none, last_back: Int? = none
-  for request in requests {
+  for rank, request in requests {
+    invariant last_front == last_beyond(requests[..rank], size, is_from_front: true)
+    invariant last_back == last_beyond(requests[..rank], size, is_from_front: false)
+    invariant every weaker in 0..rank {
+      every stronger in 0..weaker { not are_in_series(requests, size, stronger, weaker) }
+    }
+
     if not is_beyond(request.place, size) { continue }
     edit last = if request.place is :front(_) { last_front } else { last_back }
-    if last is some(priority) and priority <= request.priority { return true }
+    if last == request.priority { return true }
     last = request.priority
   }
 
@@ -177,6 +184,13 @@ spec fn are_in_series(requests: [Request], size: Size, one: Int, other: Int) -> 
       (:front(a), :front(b)) | (:back(a), :back(b)) => a >= size and b >= size
       else => false
     }
+}
+
+// The priority of the last of these requests whose place is beyond one end of the list.
+spec fn last_beyond(requests: [Request], size: Size, is_from_front: Bool) -> Int? {
+  requests.last_where(request => {
+    offset_of(request.place) >= size and (request.place is :front(_)) == is_from_front
+  })?.priority
 }
 
 // Whether one pin is stronger than another, where any pin of a series may stand in for the rest.
