@@ -1,104 +1,21 @@
-// Like proved.stet, for the rules about keys and refreshing.
+// Like proved.stet, for a keyed list: its drops, asking first, its keys and its refresh. For rules
+// 1 to 8, it relies on the PinList that it holds.
+//
+// `Change`, `apply` and the stand-in for `find` are in keyed_proved_calls.stet.
+
+part keyed_proved_calls
 
 import ./keyed {
-  Entry, KeyProblem, KeyedList, Mark, carries, contents, with_fresh_contents, firsts,
+  Entry, KeyProblem, KeyedList, Mark, carries, contents, firsts, with_fresh_contents,
 }
 import ./pinlist { PinId, Place, PositionProblem, Slot }
 
 pub type Story = Entry<Text, Int>
 pub type Page = KeyedList<Text, Int>
 
-// Whatever is displayed, its key leads back to it.
-pub proof fn a_key_finds_its_own_item(page: Page, position: Int) {
-  require 0 <= position < page.size()
-
-  claim page.key_at(position) is some(key)
-    and page.has_key(key)
-    and page.slot_of(key) == page.slot_at(position)
-    and page.position_of_key(key) == position
-    and page.find(key) == page.at(position)
-}
-
-// A key that the list has is displayed at exactly one position, and any other isn't displayed.
-pub proof fn no_two_items_share_a_key(page: Page, key: Text) {
-  claim page.has_key(key) == (page.position_of_key(key) is not none)
-  claim every position: Int {
-    (page.key_at(position) == key) == (page.position_of_key(key) == position)
-  }
-}
-
-// Writing through `find` changes just that item, and no key.
-pub fn write_key(edit page: Page, key: Text, value: Int) {
-  claim never panics
-  claim every slot: Slot {
-    page.key_of(slot) == (old page).key_of(slot)
-      and page.get(slot) == if page.key_of(slot) == key { value } else { (old page).get(slot) }
-  }
-
-  if edit page.find(key) is some(item) { item = value }
-}
-
-// After a refresh, the page shows the feed's stories and the kept pins, once each, and nothing
-// else.
-pub fn a_refresh_shows_the_feed(edit page: Page, feed: [Story], key: Text) {
-  claim (page.position_of_key(key) is not none)
-    == (carries(feed, key) or (old page).mark_of(key) == :kept)
-  claim every position: Int {
-    (page.key_at(position) == key) == (page.position_of_key(key) == position)
-  }
-
-  page.refresh(copy feed)
-  proof no_two_items_share_a_key(page, key)
-}
-
-// A story has the contents that the feed first gives it, and a kept pin that it lacks has its own.
-pub fn a_refresh_gives_the_feeds_contents(edit page: Page, feed: [Story], key: Text) {
-  claim if page.has_key(key) {
-    page.find(key) == (contents(feed, key) else (old page).find(key))
-  }
-
-  page.refresh(copy feed)
-}
-
-// A pin holds what was last reported of it, so the same pins in the same layout have the same news.
-pub fn a_second_refresh_changes_nothing(edit page: Page, feed: [Story]) -> ProofOnly<Bool> {
-  claim result
-
-  page.refresh(copy feed)
-  spec once = page
-  again = page.refresh(copy feed)
-  prove every key: Text { page.mark_of(key) == once.mark_of(key) }
-  prove identical(page.free_items(), once.free_items()) by {
-    filter_same(
-      firsts(feed),
-      entry => not once.pinned_keys.has(entry.key),
-      entry => not (old page).pinned_keys.has(entry.key),
-    )
-  }
-
-  prove every pin in once.entries.pinned {
-    identical(with_fresh_contents(pin, contents(feed, pin.item.key)), pin)
-  }
-
-  proof filter_all(once.entries.pinned, pin => page.pinned_keys.has(pin.item.key))
-  prove identical(page.entries.pinned, once.entries.pinned)
-  prove every position: Int { page.slot_at(position) == once.slot_at(position) }
-
-  // Comparing the pins one at a time saves a long search.
-  prove every rank, pin in page.pins() { once.pins().get(rank) == pin }
-  prove page.pins() == once.pins()
-  spec is_unchanged = identical(page.free_items(), once.free_items())
-    and identical(page.entries.pinned, once.entries.pinned)
-    and page.pins() == once.pins()
-    and (every position: Int { page.slot_at(position) == once.slot_at(position) })
-    and every key: Text { page.mark_of(key) == once.mark_of(key) }
-  proof_only(is_unchanged and again.added == [])
-}
-
-// Only a pinned item has a mark.
-pub proof fn marks_belong_to_pins(page: Page, key: Text) {
-  claim (page.mark_of(key) is not none) == (page.slot_of(key) is some(:pinned(_)))
-}
+// --- Rule 9: a drop or a drag lands where it was asked to, or changes nothing ---
+//
+// `drop` and `drag` claim that themselves. This adds when a drop is refused.
 
 // A drop that's in range, with a new key, is refused only if a pin would be there.
 pub fn only_a_pin_refuses_a_new_key(edit page: Page, position: Int, key: Text, item: Int) -> Bool {
@@ -113,6 +30,8 @@ pub fn only_a_pin_refuses_a_new_key(edit page: Page, position: Int, key: Text, i
 
   longer.slot_at(position) == :free(landed)
 }
+
+// --- Rule 10: asking first gives the edit's answer ---
 
 // Asking about a drop gives the index that the drop then returns, or the very same failure.
 pub fn a_keyed_drop_does_as_it_said(edit page: Page, position: Int, key: Text, item: Int) -> Bool {
@@ -187,64 +106,30 @@ fn would_accept(page: Page, change: Change) -> Bool? {
   }
 }
 
-// Every way that a user can change a keyed list.
-pub type Change =
-  | push(Text, Int)
-  | insert(Int, Text, Int)
-  | move(Int, Int)
-  | drop(Int, Text, Int)
-  | drag(Int, Int)
-  | retain
-  | sort_by
-  | sort_with
-  | replace(List<Story>)
-  | remove(Slot)
-  | remove_key(Text)
-  | add_pinned(Text, Int, Place, Int, Mark)
-  | pin(Int, Place, Int, Mark)
-  | pin_key(Text, Place, Int?, Mark?)
-  | repin(PinId, Place, Int, Mark?)
-  | unpin(PinId)
-  | unpin_key(Text)
-  | set_mark(Text, Mark)
-  | refresh(List<Story>)
-  | take_reports
-  | write_key(Text, Int)
-  | write_slot(Slot, Int)
-  | write_position(Int, Int)
+// --- Rule 11: no two items share a key, and a key finds its own item ---
 
-// No edit panics or hangs, and one that fails has changed nothing.
-pub fn apply(edit page: Page, change: Change) {
-  claim never panics except [pinlist.out_of_ids]
-  claim terminates
-  claim if fails { identical(page, old page) }
-
-  match change {
-    :push(key, item) => page.push_free(key, item)
-    :insert(index, key, item) => page.insert_free(index, key, item)
-    :move(from, to) => page.move_free(from, to)
-    :drop(position, key, item) => page.drop(position, key, item)
-    :drag(from, to) => page.drag(from, to)
-    :retain => page.retain_free(story => story.item > 0)
-    :sort_by => page.sort_free_by(story => story.item)
-    :sort_with => page.sort_free_with((a, b) => a.item > b.item)
-    :replace(stories) => page.replace_free(stories)
-    :remove(slot) => _ = page.remove(slot)
-    :remove_key(key) => _ = page.remove_key(key)
-    :add_pinned(key, item, place, priority, mark) =>
-      page.add_pinned(key, item, place, priority, mark)
-    :pin(index, place, priority, mark) => page.pin_free(index, place, priority, mark)
-    :pin_key(key, place, priority, mark) => page.pin_key(key, place, priority, mark)
-    :repin(id, place, priority, mark) => page.repin(id, place, priority, mark)
-    :unpin(id) => page.unpin(id)
-    :unpin_key(key) => page.unpin_key(key)
-    :set_mark(key, mark) => page.set_mark(key, mark)
-    :refresh(feed) => page.refresh(feed)
-    :take_reports => _ = page.take_reports()
-    :write_key(key, value) => write_key(edit page, key, value)
-    :write_slot(slot, value) => if edit page.get(slot) is some(item) { item = value }
-    :write_position(position, value) => if edit page.at(position) is some(item) { item = value }
+// A key that the list has is displayed at exactly one position, and any other isn't displayed.
+pub proof fn no_two_items_share_a_key(page: Page, key: Text) {
+  claim page.has_key(key) == (page.position_of_key(key) is not none)
+  claim every position: Int {
+    (page.key_at(position) == key) == (page.position_of_key(key) == position)
   }
+}
+
+// Whatever is displayed, its key leads back to it.
+pub proof fn a_key_finds_its_own_item(page: Page, position: Int) {
+  require 0 <= position < page.size()
+
+  claim page.key_at(position) is some(key)
+    and page.has_key(key)
+    and page.slot_of(key) == page.slot_at(position)
+    and page.position_of_key(key) == position
+    and page.find(key) == page.at(position)
+}
+
+// Only a pinned item has a mark.
+pub proof fn marks_belong_to_pins(page: Page, key: Text) {
+  claim (page.mark_of(key) is not none) == (page.slot_of(key) is some(:pinned(_)))
 }
 
 // However items are added, moved, pinned or removed, a key that stays finds the item that it did.
@@ -274,25 +159,67 @@ proof fn find_gives_what_is_stored(page: Page, key: Text) {
     == (carries(page.free_items(), key) or any pin in page.entries.pinned { pin.item.key == key })
 }
 
-// No call that reads the list panics or hangs.
-pub fn every_read_returns(
-  page: Page,
-  position: Int,
-  slot: Slot,
-  id: PinId,
-  key: Text,
-  stories: [Story],
-) {
-  claim never panics
-  claim terminates
+// --- Rule 12: a refresh shows the feed and the kept pins ---
 
-  _ = (page.size(), page.free_items(), page.has(slot), page.at(position), page.get(slot))
-  _ = (page.slot_at(position), page.position_of(slot), page.free_before(position))
-  _ = (page.key_of(slot), page.key_at(position), page.has_key(key), page.mark_of(key))
-  _ = (page.find(key), page.slot_of(key), page.position_of_key(key))
-  _ = (page.pins(), page.find_pin(id), page.displaced())
-  _ = page.check_drop(position, key) catch _ {}
-  page.check_replace_free(stories) catch _ {}
-  _ = page.list()
-  page.each((_, _, _) => {})
+// After a refresh, the page shows the feed's stories and the kept pins, once each, and nothing
+// else.
+pub fn a_refresh_shows_the_feed(edit page: Page, feed: [Story], key: Text) {
+  claim (page.position_of_key(key) is not none)
+    == (carries(feed, key) or (old page).mark_of(key) == :kept)
+  claim every position: Int {
+    (page.key_at(position) == key) == (page.position_of_key(key) == position)
+  }
+
+  page.refresh(copy feed)
+  proof no_two_items_share_a_key(page, key)
 }
+
+// A story has the contents that the feed first gives it, and a kept pin that it lacks has its own.
+pub fn a_refresh_gives_the_feeds_contents(edit page: Page, feed: [Story], key: Text) {
+  claim if page.has_key(key) {
+    page.find(key) == (contents(feed, key) else (old page).find(key))
+  }
+
+  page.refresh(copy feed)
+}
+
+// --- Rule 13: repeating a refresh changes nothing ---
+
+// A pin holds what was last reported of it, so the same pins in the same layout have the same news.
+pub fn a_second_refresh_changes_nothing(edit page: Page, feed: [Story]) -> ProofOnly<Bool> {
+  claim result
+
+  page.refresh(copy feed)
+  spec once = page
+  again = page.refresh(copy feed)
+  prove every key: Text { page.mark_of(key) == once.mark_of(key) }
+  prove identical(page.free_items(), once.free_items()) by {
+    filter_same(
+      firsts(feed),
+      entry => not once.pinned_keys.has(entry.key),
+      entry => not (old page).pinned_keys.has(entry.key),
+    )
+  }
+
+  prove every pin in once.entries.pinned {
+    identical(with_fresh_contents(pin, contents(feed, pin.item.key)), pin)
+  }
+
+  proof filter_all(once.entries.pinned, pin => page.pinned_keys.has(pin.item.key))
+  prove identical(page.entries.pinned, once.entries.pinned)
+  prove every position: Int { page.slot_at(position) == once.slot_at(position) }
+
+  // Comparing the pins one at a time saves a long search.
+  prove every rank, pin in page.pins() { once.pins().get(rank) == pin }
+  prove page.pins() == once.pins()
+  spec is_unchanged = identical(page.free_items(), once.free_items())
+    and identical(page.entries.pinned, once.entries.pinned)
+    and page.pins() == once.pins()
+    and (every position: Int { page.slot_at(position) == once.slot_at(position) })
+    and every key: Text { page.mark_of(key) == once.mark_of(key) }
+  proof_only(is_unchanged and again.added == [])
+}
+
+// --- Rule 14: no call panics ---
+//
+// `apply` claims that of every edit, and `every_read_ends` of every read.

@@ -1,8 +1,15 @@
-// The rules in NOTES.md, stated for every list in terms of the calls that a user can make. Nothing
-// here runs, and the package's users can't import it.
+// The claims about a plain list, under the numbers that their rules have in NOTES.md. They're
+// stated for every list, in terms of the calls that a user can make. Nothing here runs, and the
+// package's users can't import it.
+//
+// `Change`, `apply` and the stand-ins for calls that can't have claims are in proved_calls.stet.
+
+part proved_calls
 
 import ./pinlist { Pin, PinId, PinList, Place, Slot, Standing }
 import ./place { is_nearer, position_for }
+
+// --- Rule 1: every item appears exactly once, and no place is empty ---
 
 // No position is empty, and each shows the item that it translates to.
 pub proof fn every_position_has_an_item(list: PinList<Text>, position: Int) {
@@ -22,6 +29,29 @@ pub proof fn every_item_appears_once(list: PinList<Text>, slot: Slot) {
     and every other: Int { (list.slot_at(other) == slot) == (other == position) }
 }
 
+// `each` visits every position once, in order, with the slot and the item that are displayed there.
+pub fn each_visits_what_is_displayed(list: PinList<Text>) -> Bool {
+  claim never panics
+  claim result
+
+  var count = 0, is_right = true
+  list.each((position, slot, item) => {
+    invariant is_right
+
+    is_right = is_right
+      and position == count
+      and list.slot_at(position) == slot
+      and list.at(position) == item
+    count += 1
+  })
+
+  is_right and count == list.size()
+}
+
+// --- Rule 2: the free items keep their order ---
+//
+// `pin_free`, `repin`, `unpin`, `drop` and `drag` each claim what they do to that order.
+
 // Whatever is pinned, the free items are displayed in their own order.
 pub proof fn free_items_keep_their_order(list: PinList<Text>, first: Int, second: Int) {
   require 0 <= first < second < list.free_items.size
@@ -32,6 +62,8 @@ pub proof fn free_items_keep_their_order(list: PinList<Text>, first: Int, second
     and list.at(earlier) == list.free_items[first]
     and list.at(later) == list.free_items[second]
 }
+
+// --- Rule 3: a pin is in its place whenever it can be ---
 
 // A pin has its place exactly when the list is long enough, and no stronger pin asks for it.
 pub proof fn a_pin_has_its_place_whenever_it_can(list: PinList<Text>) {
@@ -61,6 +93,8 @@ pub proof fn no_place_is_given_away(list: PinList<Text>) {
   }
 }
 
+// --- Rule 4: a displaced pin is in the nearest open place ---
+
 // Every position that's nearer to a pin's place has a pin that asked for it, or a stronger pin. But
 // the pins of a series stand in for each other, and so it may have one of the same priority.
 pub proof fn a_displaced_pin_is_as_near_as_it_can_be(list: PinList<Text>, position: Int) {
@@ -73,6 +107,16 @@ pub proof fn a_displaced_pin_is_as_near_as_it_can_be(list: PinList<Text>, positi
           and (other.standing is :in_place
             or (other.priority >= pin.priority and may_choose_first(list.pins(), other_rank, rank)))
       }
+    }
+  }
+}
+
+// An editor never finds a free item nearer to a pin's place than the pin is.
+pub proof fn no_free_item_is_nearer(list: PinList<Text>, index: Int) {
+  claim if list.position_of(:free(index)) is some(position) {
+    every pin in list.pins() {
+      wanted = position_for(pin.place, list.size())
+      (pin.position - wanted).abs() <= (position - wanted).abs()
     }
   }
 }
@@ -96,6 +140,8 @@ spec fn stands_in(pins: [Pin], one: Int, other: Int) -> Bool {
         and (pins[one].place is :front(_)) == (pins[other].place is :front(_))))
 }
 
+// --- Rule 5: a series is shown in order ---
+
 // Readers meet the parts of a series in order, however short the list is. Of two that ask for the
 // same place, the first to ask is nearer to it.
 pub proof fn a_series_is_shown_in_order(list: PinList<Text>, first: Int, second: Int) {
@@ -115,156 +161,9 @@ pub proof fn a_series_is_shown_in_order(list: PinList<Text>, first: Int, second:
   }
 }
 
-// An editor never finds a free item nearer to a pin's place than the pin is.
-pub proof fn no_free_item_is_nearer(list: PinList<Text>, index: Int) {
-  claim if list.position_of(:free(index)) is some(position) {
-    every pin in list.pins() {
-      wanted = position_for(pin.place, list.size())
-      (pin.position - wanted).abs() <= (position - wanted).abs()
-    }
-  }
-}
-
-// `at` and `get` lend an item, so they can't have claims of their own. These two stand in for them.
-pub fn look_at(list: PinList<Text>, position: Int) -> Bool {
-  claim never panics
-  claim never allocates
-  claim result == (0 <= position < list.size())
-
-  list.at(position) is not none
-}
-
-pub fn look_up(list: PinList<Text>, slot: Slot) -> Bool {
-  claim never panics
-  claim never allocates
-  claim result == list.has(slot)
-
-  list.get(slot) is not none
-}
-
-// Writing through `get` changes just that item, and moves nothing.
-pub fn write_slot(edit list: PinList<Text>, slot: Slot, text: Text) {
-  claim never panics
-  claim every other: Slot {
-    list.position_of(other) == (old list).position_of(other)
-      and list.get(other)
-        == if other == slot and list.has(slot) { text } else { (old list).get(other) }
-  }
-
-  if edit list.get(slot) is some(item) { item = text }
-}
-
-// Likewise for `at`.
-pub fn write_position(edit list: PinList<Text>, position: Int, text: Text) {
-  claim never panics
-  claim every slot: Slot {
-    list.position_of(slot) == (old list).position_of(slot)
-      and list.get(slot) == if list.slot_at(position) == slot { text } else { (old list).get(slot) }
-  }
-
-  if edit list.at(position) is some(item) { item = text }
-}
-
-// A drop that's in range is refused only if a pin would be there, however the item was added.
-pub fn only_a_pin_refuses_a_drop(
-  edit list: PinList<Text>,
-  position: Int,
-  index: Int,
-  item: Text,
-) -> Bool {
-  require 0 <= position <= list.size() and 0 <= index <= list.free_items.size
-  claim succeeds and result
-
-  var longer = copy list
-  longer.insert_free(index, item)
-  landed = list.drop(position, item) catch problem {
-    return longer.slot_at(position) is some(:pinned(id)) and problem == :position_held(position, id)
-  }
-
-  longer.slot_at(position) == :free(landed)
-}
-
-// Asking about a drop gives the index that the drop then returns, or the very same failure.
-pub fn a_drop_does_as_it_said(edit list: PinList<Text>, position: Int, item: Text) -> Bool {
-  claim result
-
-  promised = list.check_drop(position) catch warning {
-    list.drop(position, item) catch problem { return problem == warning }
-    return false
-  }
-
-  landed = list.drop(position, item) catch _ { return false }
-  landed == promised
-}
-
-// A caller who asks first never loses an item between two lists.
-pub fn a_moved_item_is_never_lost(
-  edit from: PinList<Text>,
-  edit to: PinList<Text>,
-  slot: Slot,
-  position: Int,
-) -> Bool {
-  require from.has(slot)
-  claim succeeds
-  claim if succeeds and result { to.at(position) == (old from).get(slot) }
-  claim if succeeds and not result { identical(from, old from) and identical(to, old to) }
-
-  to.check_drop(position) catch _ { return false }
-  item = from.remove(slot) else return false
-  to.drop(position, item)
-  true
-}
-
-// Every way that a user can change a list.
-pub type Change =
-  | push(Text)
-  | insert(Int, Text)
-  | move(Int, Int)
-  | drop(Int, Text)
-  | drag(Int, Int)
-  | tidy
-  | replace(List<Text>)
-  | remove(Slot)
-  | add_pinned(Text, Place, Int)
-  | pin(Int, Place, Int)
-  | repin(PinId, Place, Int)
-  | unpin(PinId)
-  | take_reports
-  | write_slot(Slot, Text)
-  | write_position(Int, Text)
-
-// Whatever happens to a pin and its list, no later pin is given its id.
-pub fn an_id_is_never_given_again(edit list: PinList<Text>, id: PinId, changes: [Change]) -> Bool {
-  require list.has(:pinned(id))
-  claim result
-
-  for change in changes {
-    invariant list.has_given(id)
-
-    given = apply(edit list, change) catch _ { continue }
-    if given == id { return false }
-  }
-
-  true
-}
-
-// Once a pin has gone, by whichever edit, its id never finds an item again.
-pub fn a_stale_id_finds_nothing(edit list: PinList<Text>, id: PinId, changes: [Change]) -> Bool {
-  require list.has(:pinned(id))
-  claim result
-
-  var has_gone = false
-  for change in changes {
-    invariant list.has_given(id) and if has_gone { list.has_retired(id) }
-
-    _ = apply(edit list, change) catch _ {}
-    is_found = list.get(:pinned(id)) is not none
-    if has_gone and is_found { return false }
-    has_gone = not is_found
-  }
-
-  true
-}
+// --- Rule 6: every displaced pin is reported, with the true reason ---
+//
+// `describe` claims that the reason is true, and `displaced` that it lists just those pins.
 
 // However many changes are made between two reports, an editor hears of just the pins with news.
 pub fn every_move_is_reported(
@@ -320,68 +219,102 @@ spec fn situation(list: PinList<Text>, id: PinId) -> (Place, Standing, Place)? {
   }
 }
 
-// Returns the new pin's id, if the change made one.
-fn apply(edit list: PinList<Text>, change: Change) -> PinId? {
-  claim terminates
+// --- Rule 7: translating leads to the same item, and rebuilds nothing ---
+//
+// Rule 1's first two claims say where it leads. `slot_at`, `position_of`, `free_before` and the
+// stand-ins `look_at` and `look_up` each claim that they never allocate.
 
-  match change {
-    :push(item) => list.push_free(item)
-    :insert(index, item) => list.insert_free(index, item)
-    :move(from, to) => list.move_free(from, to)
-    :drop(position, item) => list.drop(position, item)
-    :drag(from, to) => list.drag(from, to)
-    :tidy => tidy(edit list)
-    :replace(items) => list.replace_free(items)
-    :remove(slot) => _ = list.remove(slot)
-    :add_pinned(item, place, priority) => return list.add_pinned(item, place, priority)
-    :pin(index, place, priority) => return list.pin_free(index, place, priority)
-    :repin(id, place, priority) => list.repin(id, place, priority)
-    :unpin(id) => list.unpin(id)
-    :take_reports => _ = list.take_reports()
-    :write_slot(slot, text) => write_slot(edit list, slot, text)
-    :write_position(position, text) => write_position(edit list, position, text)
-  }
+// --- Rule 8: an id is never given to another pin ---
 
-  none
-}
-
-// A function that takes a closure only has its claims proved if something calls it. Nor can it
-// claim that it never panics, since a user's closure might, so these callers claim that for it.
-pub fn tidy(edit list: PinList<Text>) {
-  claim never panics
-
-  list.retain_free(item => not item.is_empty())
-  list.sort_free_with((a, b) => a < b)
-  list.sort_free_by(item => item.size)
-}
-
-// `each` visits every position once, in order, with the slot and the item that are displayed there.
-pub fn each_visits_what_is_displayed(list: PinList<Text>) -> Bool {
-  claim never panics
+// Whatever happens to a pin and its list, no later pin is given its id.
+pub fn an_id_is_never_given_again(edit list: PinList<Text>, id: PinId, changes: [Change]) -> Bool {
+  require list.has(:pinned(id))
   claim result
 
-  var count = 0, is_right = true
-  list.each((position, slot, item) => {
-    invariant is_right
+  for change in changes {
+    invariant list.has_given(id)
 
-    is_right = is_right
-      and position == count
-      and list.slot_at(position) == slot
-      and list.at(position) == item
-    count += 1
-  })
+    given = apply(edit list, change) catch _ { continue }
+    if given == id { return false }
+  }
 
-  is_right and count == list.size()
+  true
 }
 
-// No call that reads the list can hang. `apply` claims that of the edits.
-pub fn every_read_ends(list: PinList<Text>, position: Int, slot: Slot, id: PinId) {
-  claim terminates
+// Once a pin has gone, by whichever edit, its id never finds an item again.
+pub fn a_stale_id_finds_nothing(edit list: PinList<Text>, id: PinId, changes: [Change]) -> Bool {
+  require list.has(:pinned(id))
+  claim result
 
-  _ = (list.size(), list.has(slot), list.at(position), list.get(slot))
-  _ = (list.slot_at(position), list.position_of(slot), list.free_before(position))
-  _ = (list.pins(), list.find_pin(id), list.displaced())
-  _ = list.check_drop(position) catch _ {}
-  _ = list.list()
-  list.each((_, _, _) => {})
+  var has_gone = false
+  for change in changes {
+    invariant list.has_given(id) and if has_gone { list.has_retired(id) }
+
+    _ = apply(edit list, change) catch _ {}
+    is_found = list.get(:pinned(id)) is not none
+    if has_gone and is_found { return false }
+    has_gone = not is_found
+  }
+
+  true
 }
+
+// --- Rule 9: a drop or a drag lands where it was asked to, or changes nothing ---
+//
+// `drop` and `drag` claim that themselves. This adds when a drop is refused.
+
+// A drop that's in range is refused only if a pin would be there, however the item was added.
+pub fn only_a_pin_refuses_a_drop(
+  edit list: PinList<Text>,
+  position: Int,
+  index: Int,
+  item: Text,
+) -> Bool {
+  require 0 <= position <= list.size() and 0 <= index <= list.free_items.size
+  claim succeeds and result
+
+  var longer = copy list
+  longer.insert_free(index, item)
+  landed = list.drop(position, item) catch problem {
+    return longer.slot_at(position) is some(:pinned(id)) and problem == :position_held(position, id)
+  }
+
+  longer.slot_at(position) == :free(landed)
+}
+
+// --- Rule 10: asking first gives the edit's answer ---
+
+// Asking about a drop gives the index that the drop then returns, or the very same failure.
+pub fn a_drop_does_as_it_said(edit list: PinList<Text>, position: Int, item: Text) -> Bool {
+  claim result
+
+  promised = list.check_drop(position) catch warning {
+    list.drop(position, item) catch problem { return problem == warning }
+    return false
+  }
+
+  landed = list.drop(position, item) catch _ { return false }
+  landed == promised
+}
+
+// A caller who asks first never loses an item between two lists.
+pub fn a_moved_item_is_never_lost(
+  edit from: PinList<Text>,
+  edit to: PinList<Text>,
+  slot: Slot,
+  position: Int,
+) -> Bool {
+  require from.has(slot)
+  claim succeeds
+  claim if succeeds and result { to.at(position) == (old from).get(slot) }
+  claim if succeeds and not result { identical(from, old from) and identical(to, old to) }
+
+  to.check_drop(position) catch _ { return false }
+  item = from.remove(slot) else return false
+  to.drop(position, item)
+  true
+}
+
+// --- Rule 14: no call panics ---
+//
+// Each call claims that itself, or else its stand-in does. Rules 11 to 13 are in keyed_proved.stet.
