@@ -85,6 +85,13 @@ pub fn every_read_ends(
   _ = page.check_drop(position, key) catch _ {}
   page.check_replace_free(stories) catch _ {}
   _ = page.list()
+  visit_each(page)
+}
+
+// This is apart from the other reads, since proving it among them takes a long search.
+fn visit_each(page: Page) {
+  claim never panics
+
   page.each((_, _, _) => {})
 }
 

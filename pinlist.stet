@@ -10,7 +10,7 @@ pub module
 must only panic explicitly
 
 import ./layout { Layout }
-import ./place as places
+import ./place as places { Request }
 
 // `:front(2)` is the third place, and `:back(0)` is the last.
 pub type Place = places.Place
@@ -64,8 +64,7 @@ type Displacement { asked_for: Place, standing: Standing, shown_at: Place }
 internal data Pinned<T: Owned> {
   id: PinId,
   item: T,
-  place: Place,
-  priority: Int,
+  request: Request,
   // What `take_reports` last told the caller, who otherwise expects the pin to be in its place.
   reported: Displacement? = none,
 }
@@ -84,7 +83,7 @@ pub type PinList<T: Owned> {
   // No pin ranks above one with a higher priority, and each has an id of its own.
   claim every rank, pin in @pinned {
     pin.id.number < @next_number and every stronger in 0..rank {
-      @pinned[stronger].priority >= pin.priority and @pinned[stronger].id != pin.id
+      @pinned[stronger].request.priority >= pin.request.priority and @pinned[stronger].id != pin.id
     }
   }
   // No edit forgets that an id was given, or brings back one whose pin has gone. `get`, `at` and
@@ -242,7 +241,7 @@ pub fn PinList.push_free(edit self, take item: T) {
   claim identical(@pinned, old @pinned)
 
   @free_items.push(item)
-  @layout = lay_out(@pinned, @free_items)
+  @layout = lay_out(@pinned, @free_items.size)
 }
 
 // Adds a free item so that it has this index, which may be the number of free items.
@@ -259,7 +258,7 @@ pub fn PinList.insert_free(edit self, index: Int, take item: T) fails Problem {
 
   if not 0 <= index <= @free_items.size { fail :no_such_index(index) }
   @free_items.insert(index, item)
-  @layout = lay_out(@pinned, @free_items)
+  @layout = lay_out(@pinned, @free_items.size)
 }
 
 // Moves the free item at index `from`, so that its index becomes `to`.
@@ -320,7 +319,7 @@ fn PinList.plan_drop(self, position: Int) -> (Int, Layout) fails PositionProblem
   if not 0 <= position <= @size() { fail :no_such_position(position) }
 
   // Pins can move as the list grows, so only the new layout says which positions will be open.
-  grown = Layout.new(requests_of(@pinned), @free_items.size + @pinned.size + 1)
+  grown = lay_out(@pinned, @free_items.size + 1)
   if grown.seating.holder(position) is some(rank) {
     fail :position_held(position, (@pinned.get(rank) else stale_layout()).id)
   }
@@ -395,7 +394,7 @@ pub fn PinList.retain_free(edit self, keep: fn(T) -> Bool) {
   claim identical(@pinned, old @pinned)
 
   @free_items.retain(keep)
-  @layout = lay_out(@pinned, @free_items)
+  @layout = lay_out(@pinned, @free_items.size)
 }
 
 // Replaces all the free items at once, and returns the old ones.
@@ -404,7 +403,7 @@ pub fn PinList.replace_free(edit self, take items: List<T>) -> ignorable List<T>
   claim identical(@free_items, old items) and identical(result, old @free_items)
   claim identical(@pinned, old @pinned)
 
-  @layout = lay_out(@pinned, items)
+  @layout = lay_out(@pinned, items.size)
   replace(edit @free_items, items)
 }
 
@@ -417,7 +416,7 @@ internal fn PinList.refill(edit self, take items: List<T>, keep: fn(T) -> Bool) 
 
   @pinned.retain(pin => keep(pin.item))
   @free_items = items
-  @layout = lay_out(@pinned, @free_items)
+  @layout = lay_out(@pinned, @free_items.size)
 }
 
 // Removes an item, whether it's pinned or free, and returns it. It's none if there's no such item.
@@ -438,7 +437,7 @@ pub fn PinList.remove(edit self, slot: Slot) -> T? {
     :pinned(id) => @pinned.remove(try @rank_of(id)).item
   }
 
-  @layout = lay_out(@pinned, @free_items)
+  @layout = lay_out(@pinned, @free_items.size)
   item
 }
 
@@ -459,14 +458,13 @@ pub fn PinList.add_pinned(
   claim identical(@pinned, with_pin(old @pinned, Pinned {
     id: result,
     item: old item,
-    place,
-    priority,
+    request: Request { place, priority },
   }))
 
   id = PinId { number: @next_number }
   @next_number = @next_number.checked_add(1) else out_of_ids()
-  insert_by_strength(edit @pinned, Pinned { id, item, place, priority })
-  @layout = lay_out(@pinned, @free_items)
+  insert_by_strength(edit @pinned, Pinned { id, item, request: Request { place, priority } })
+  @layout = lay_out(@pinned, @free_items.size)
   id
 }
 
@@ -487,8 +485,7 @@ pub fn PinList.pin_free(edit self, index: Int, place: Place, priority: Int = 0) 
     identical(@pinned, with_pin(old @pinned, Pinned {
       id: result,
       item: (old @free_items)[index],
-      place,
-      priority,
+      request: Request { place, priority },
     }))
   }
 
@@ -506,20 +503,21 @@ pub fn PinList.repin(edit self, id: PinId, place: Place, priority: Int) fails Pr
   claim identical(@free_items, old @free_items)
   claim if (old self).rank_of(id) is some(rank) {
     was = (old @pinned)[rank]
-    if was.place == place and was.priority == priority {
+    request = Request { place, priority }
+    if was.request == request {
       identical(self, old self)
     } else {
-      identical(@pinned, with_pin((old @pinned).without(rank), Pinned { ..was, place, priority }))
+      identical(@pinned, with_pin((old @pinned).without(rank), Pinned { ..was, request }))
     }
   }
 
   rank = @rank_of(id) else fail :no_such_pin(id)
-  if @pinned[rank].place == place and @pinned[rank].priority == priority { return }
+  request = Request { place, priority }
+  if @pinned[rank].request == request { return }
   var pin = @pinned.remove(rank)
-  pin.place = place
-  pin.priority = priority
+  pin.request = request
   insert_by_strength(edit @pinned, pin)
-  @layout = lay_out(@pinned, @free_items)
+  @layout = lay_out(@pinned, @free_items.size)
 }
 
 // Frees a pinned item, and returns its index. It stays between the same free items.
@@ -538,7 +536,7 @@ pub fn PinList.unpin(edit self, id: PinId) -> ignorable Int fails Problem {
   index = @layout.seating.open_before(@pin_position(rank))
   if not 0 <= index <= @free_items.size { stale_layout() }
   @free_items.insert(index, @pinned.remove(rank).item)
-  @layout = lay_out(@pinned, @free_items)
+  @layout = lay_out(@pinned, @free_items.size)
   index
 }
 
@@ -607,9 +605,10 @@ pub fn PinList.take_reports(edit self) -> List<Pin> {
 fn PinList.describe(self, rank: Int) -> Pin {
   require 0 <= rank < @pinned.size
   spec asked = @pinned[rank]
-  spec target = places.position_for(asked.place, @size())
+  spec target = places.position_for(asked.request.place, @size())
 
-  claim result.id == asked.id and result.place == asked.place and result.priority == asked.priority
+  claim result.id == asked.id
+  claim result.place == asked.request.place and result.priority == asked.request.priority
   claim @slot_at(result.position) == :pinned(result.id)
 
   // The standing is true of the list as it's displayed.
@@ -620,8 +619,9 @@ fn PinList.describe(self, rank: Int) -> Pin {
   }
 
   pin = @pinned[rank]
+  Request { place, priority } = pin.request
   position = @pin_position(rank)
-  wanted = places.position_for(pin.place, @size())
+  wanted = places.position_for(place, @size())
   standing: Standing = if position == wanted {
     :in_place
   } else if @pin_at(wanted) is some(rival) {
@@ -630,7 +630,7 @@ fn PinList.describe(self, rank: Int) -> Pin {
     :too_short
   }
 
-  Pin { id: pin.id, place: pin.place, priority: pin.priority, position, standing }
+  Pin { id: pin.id, place, priority, position, standing }
 }
 
 fn displacement(pin: Pin, size: Size) -> Displacement? {
@@ -673,23 +673,26 @@ fn stale_layout() -> never { panic("the layout doesn't match the list's items") 
 // It takes 2^63 pins to get here. Starting over would give an old pin's id to a new one.
 internal fn out_of_ids() -> never { panic("the list has used up its pin ids") }
 
-fn lay_out<T: Owned>(pinned: [Pinned<T>], free_items: [T]) -> Layout {
+// Lays out these pins among this many free items.
+fn lay_out<T: Owned>(pinned: [Pinned<T>], free_count: Size) -> Layout {
+  proved require Size.of(free_count + pinned.size) is not none
   proved require places.are_strongest_first(requests_of(pinned))
 
-  Layout.new(requests_of(pinned), free_items.size + pinned.size)
+  Layout.new(requests_of(pinned), free_count + pinned.size)
 }
 
-fn requests_of<T: Owned>(pinned: [Pinned<T>]) -> List<places.Request> {
-  pinned.map(pin => places.Request { place: pin.place, priority: pin.priority })
-}
+fn requests_of<T: Owned>(pinned: [Pinned<T>]) -> List<Request> { pinned.map(pin => pin.request) }
 
 fn insert_by_strength<T: Owned>(edit pinned: List<Pinned<T>>, take pin: Pinned<T>) {
-  pinned.insert(pinned.partition_point(other => other.priority >= pin.priority), pin)
+  pinned.insert(
+    pinned.partition_point(other => other.request.priority >= pin.request.priority),
+    pin,
+  )
 }
 
 // A new pin ranks just above the first one whose priority is lower, and so below all of its equals.
 spec fn with_pin<T: Owned>(pinned: [Pinned<T>], pin: Pinned<T>) -> [Pinned<T>] {
-  rank = pinned.find_where(other => other.priority < pin.priority) else pinned.size
+  rank = pinned.find_where(other => other.request.priority < pin.request.priority) else pinned.size
   inserted(pinned, rank, pin)
 }
 
