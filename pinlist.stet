@@ -4,8 +4,12 @@
 // A *position* counts all the items as they're displayed, and an *index* counts only the free ones.
 // Both start at 0. The free items and the pins are stored apart, and the displayed list is never
 // built unless you ask for it, so an edit only has to lay out the pins again.
+//
+// `take_reports` is in pinlist_reports.stet, with its bookkeeping.
 
 pub module
+
+part pinlist_reports
 
 must only panic explicitly
 
@@ -57,10 +61,6 @@ PositionProblem is Shown {
   }
 }
 
-// `shown_at` counts from the pin's own end, so that a pin that stays second to last isn't reported
-// again whenever the list grows.
-type Displacement { asked_for: Place, standing: Standing, shown_at: Place }
-
 internal data Pinned<T: Owned> {
   id: PinId,
   item: T,
@@ -111,12 +111,6 @@ pub spec fn PinList.has_given(self, id: PinId) -> Bool { id.number < @next_numbe
 // Whether this id's pin has been removed or unpinned.
 pub spec fn PinList.has_retired(self, id: PinId) -> Bool {
   @has_given(id) and not @has(:pinned(id))
-}
-
-// If `take_reports` last said that this pin was displaced: from which place, why, and to where.
-pub spec fn PinList.last_report(self, id: PinId) -> (Place, Standing, Place)? {
-  told = try @pinned[try @rank_of(id)].reported
-  (told.asked_for, told.standing, told.shown_at)
 }
 
 // Makes a list of these items, with none of them pinned.
@@ -204,9 +198,6 @@ pub fn PinList.at(self, position: Int) -> edit T? {
   if edit @pin_at(position) is some(pin) { return pin.item }
   @free_items.get(@layout.seating.open_before(position)) else stale_layout()
 }
-
-// Like `get`, for the item of the pin with this rank, which takes no search.
-internal fn PinList.pinned_item(self, rank: Int) -> edit T? { (try @pinned.get(rank)).item }
 
 // Returns copies of all the items, as they're displayed.
 pub fn PinList.list<T: Owned + Copy>(self) -> List<T> {
@@ -407,18 +398,6 @@ pub fn PinList.replace_free(edit self, take items: List<T>) -> ignorable List<T>
   replace(edit @free_items, items)
 }
 
-// Replaces the free items, and removes the pinned ones for which `keep` returns false, with one
-// layout.
-internal fn PinList.refill(edit self, take items: List<T>, keep: fn(T) -> Bool) {
-  claim identical(@free_items, old items)
-  claim identical(@pinned, (old @pinned).filter(pin => keep(pin.item)))
-  claim Layout.new.calls.size == 1
-
-  @pinned.retain(pin => keep(pin.item))
-  @free_items = items
-  @layout = lay_out(@pinned, @free_items.size)
-}
-
 // Removes an item, whether it's pinned or free, and returns it. It's none if there's no such item.
 pub fn PinList.remove(edit self, slot: Slot) -> T? {
   claim never panics
@@ -565,42 +544,25 @@ pub fn PinList.displaced(self) -> List<Pin> {
   @pins().filter(pin => pin.standing is not :in_place)
 }
 
-// Describes the pins that have news since the last call, strongest first. Each has lost its place,
-// has it back, or is still displaced but from another place, to another or for another reason. A
-// pin that left and came back between two calls has no news, so call this after each edit to hear
-// of every move.
-pub fn PinList.take_reports(edit self) -> List<Pin> {
-  spec pins = (old self).pins()
+// --- Only for a keyed list's refresh, which changes many pins in one edit ---
 
-  claim never panics
-  claim every pin in result { pins.has(pin) }
-  claim every later, pin in result {
-    every earlier in 0..later { result[earlier].id != pin.id }
-  }
+// Like `get`, for the item of the pin with this rank, so that a refresh needn't search for each
+// pin.
+internal fn PinList.pinned_item(self, rank: Int) -> edit T? { (try @pinned.get(rank)).item }
 
-  claim every rank, pin in pins {
-    result.has(pin) == (displacement(pin, @size()) != (old @pinned)[rank].reported)
-  }
+// Replaces the free items, and removes the pinned ones for which `keep` returns false, so that a
+// refresh lays out the pins only once.
+internal fn PinList.refill(edit self, take items: List<T>, keep: fn(T) -> Bool) {
+  claim identical(@free_items, old items)
+  claim identical(@pinned, (old @pinned).filter(pin => keep(pin.item)))
+  claim Layout.new.calls.size == 1
 
-  claim @pinned.size == old @pinned.size and every rank, pin in old @pinned {
-    identical(@pinned[rank], Pinned { ..pin, reported: displacement(pins[rank], @size()) })
-  }
-
-  claim identical(@free_items, old @free_items) and identical(@layout, old @layout)
-
-  var reports = List<Pin>()
-  for rank, pin in @pins() {
-    invariant every report in reports {
-      any done in 0..rank { pins[done] == report }
-    }
-
-    now = displacement(pin, @layout.size)
-    if now != @pinned[rank].reported { reports.push(pin) }
-    @pinned[rank].reported = now
-  }
-
-  reports
+  @pinned.retain(pin => keep(pin.item))
+  @free_items = items
+  @layout = lay_out(@pinned, @free_items.size)
 }
+
+// --- Helpers ---
 
 fn PinList.describe(self, rank: Int) -> Pin {
   require 0 <= rank < @pinned.size
@@ -631,25 +593,6 @@ fn PinList.describe(self, rank: Int) -> Pin {
   }
 
   Pin { id: pin.id, place, priority, position, standing }
-}
-
-fn displacement(pin: Pin, size: Size) -> Displacement? {
-  proved require 0 <= pin.position < size
-  claim never panics
-  claim (result is none) == (pin.standing is :in_place)
-  claim if result is some(moved) {
-    moved.asked_for == pin.place
-      and moved.standing == pin.standing
-      and places.position_for(moved.shown_at, size) == pin.position
-      and (moved.shown_at is :front(_)) == (pin.place is :front(_))
-  }
-
-  if pin.standing is :in_place { return none }
-  Displacement {
-    asked_for: pin.place,
-    standing: pin.standing,
-    shown_at: places.from_same_end(pin.place, pin.position, size),
-  }
 }
 
 fn PinList.rank_of(self, id: PinId) -> Int? {
@@ -689,6 +632,8 @@ fn insert_by_strength<T: Owned>(edit pinned: List<Pinned<T>>, take pin: Pinned<T
     pin,
   )
 }
+
+// --- Terms that the claims use ---
 
 // A new pin ranks just above the first one whose priority is lower, and so below all of its equals.
 spec fn with_pin<T: Owned>(pinned: [Pinned<T>], pin: Pinned<T>) -> [Pinned<T>] {
