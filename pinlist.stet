@@ -618,7 +618,7 @@ internal fn out_of_ids() -> never { panic("the list has used up its pin ids") }
 
 // Lays out these pins among this many free items.
 fn lay_out<T: Owned>(pinned: [Pinned<T>], free_count: Size) -> Layout {
-  proved require Size.of(free_count + pinned.size) is not none
+  require free_count + pinned.size <= 1 << 56  // So the total fits in a Size.
   proved require places.are_strongest_first(requests_of(pinned))
 
   Layout.new(requests_of(pinned), free_count + pinned.size)

@@ -63,22 +63,15 @@ pub fn order_series(
 
   as_asked = sorted_within_series(beyond, requests, rank => offset_of(requests[rank].place))
   proof series_line_up(as_shown, as_asked, requests)
-  prove every rank in 0..requests.size {
-    if offset_of(requests[rank].place) >= size { as_asked.has(rank) }
-  }
+  prove as_shown.all_distinct(rank => rank)
+  prove runs_inward(as_shown, requests, positions)
 
   trade_positions(edit positions, edit seating, givers: as_shown, takers: as_asked, size)
 
-  // Within a series, the pins now run away from their own end in the order of `as_asked`.
-  prove every later, one in as_asked {
-    every earlier in 0..later {
-      other = as_asked[earlier]
-      if are_in_series(requests, size, one, other) {
-        (positions[other] < positions[one]) == (requests[one].place is :front(_))
-          and positions[other] != positions[one]
-      }
-    }
-  }
+  // Each series now runs inward in the order of its places. These two lemmas are apart from this
+  // function so that a user's release, which has no saved proofs, can prove it quickly.
+  proof a_trade_keeps_the_direction(as_shown, as_asked, requests, old positions, positions)
+  proof inward_by_place_is_in_order(as_asked, requests, positions, size)
 }
 
 // Lists the pins whose places are beyond the list.
@@ -165,6 +158,8 @@ fn trade_positions(
   prove every rank in takers { givers.has(rank) }
 }
 
+// --- Terms that the claims use ---
+
 // Whether the seating has each pin at its position, inside the list, and has no others.
 spec fn are_seated(positions: [Size], seating: Seating, size: Size) -> Bool {
   (every rank, position in positions { position < size and seating.holder(position) == rank })
@@ -233,6 +228,26 @@ spec fn is_grouped(ranks: [Size], requests: [Request]) -> Bool {
   }
 }
 
+// Whether each of these pins is shown farther from its own end than those before it in its series.
+spec fn runs_inward(ranks: [Size], requests: [Request], positions: [Size]) -> Bool {
+  positions.size == requests.size
+    and (every rank in ranks { rank < requests.size })
+    and every later, one in ranks {
+      every earlier in 0..later {
+        other = ranks[earlier]
+        if series_key(requests, one) == series_key(requests, other) {
+          if requests[one].place is :front(_) {
+            positions[other] < positions[one]
+          } else {
+            positions[other] > positions[one]
+          }
+        }
+      }
+    }
+}
+
+// --- Lemmas ---
+
 // However each series is sorted, it fills the same stretch of the list.
 proof fn series_line_up(one: [Size], other: [Size], requests: [Request]) {
   require is_permutation(other, one), is_grouped(one, requests), is_grouped(other, requests)
@@ -242,4 +257,45 @@ proof fn series_line_up(one: [Size], other: [Size], requests: [Request]) {
   spec other_keys = other.map(rank => series_key(requests, rank))
   spec keys = one.map(rank => series_key(requests, rank))
   permutation_sorted(other_keys, keys, (a, b) => a < b)
+}
+
+proof fn a_trade_keeps_the_direction(
+  givers: [Size],
+  takers: [Size],
+  requests: [Request],
+  before: [Size],
+  after: [Size],
+) {
+  require runs_inward(givers, requests, before),
+    after.size == before.size,
+    takers.size == givers.size
+  require every at, rank in takers {
+    rank < requests.size
+      and series_key(requests, rank) == series_key(requests, givers[at])
+      and after[rank] == before[givers[at]]
+  }
+
+  claim runs_inward(takers, requests, after)
+}
+
+proof fn inward_by_place_is_in_order(
+  ranks: [Size],
+  requests: [Request],
+  positions: [Size],
+  size: Size,
+) {
+  require runs_inward(ranks, requests, positions)
+  require every rank in 0..requests.size {
+    if offset_of(requests[rank].place) >= size { ranks.has(rank) }
+  }
+
+  require every later, one in ranks {
+    every other in ranks[..later] {
+      if series_key(requests, one) == series_key(requests, other) {
+        (offset_of(requests[other].place), one) <= (offset_of(requests[one].place), other)
+      }
+    }
+  }
+
+  claim has_series_in_order(requests, size, positions)
 }
