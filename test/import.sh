@@ -2,20 +2,15 @@
 # Adds the package to a new project, and releases a program that makes every call. A user's release
 # proves the generic code's guards again, and can reject one that this project's own proof accepts.
 set -eu
+. test/helpers.sh
 
-package=$PWD
-scratch=$(mktemp -d)
-trap 'rm -rf "$scratch"' EXIT
-stet new "$scratch/user" tool empty
-cd "$scratch/user"
-
-stet add "$package" lists/pinlist 2>&1 | tee ../added
+enter_scratch_project
 if grep -q 'unproved guard' ../added; then
   echo 'stet add warns users of unproved guards' >&2
   exit 1
 fi
 
-# Unlike those in proved.stet, these items can't be copied, and these closures log, count and fail.
+# Unlike those in the proofs, these items can't be copied, and these closures log, count and fail.
 cat > src/main.stet <<'END'
 must only panic explicitly
 

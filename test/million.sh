@@ -1,18 +1,14 @@
 #!/bin/sh
-# Refreshes a list of a million items and a thousand pins, in an optimized build. Then asks about a
-# batch and a drop, drops an item at its top, and drags that to the end. Last, it pins a series
-# of 3,000 parts beyond the end, in a jumble.
+# Makes three checks in turn on a list of a million items and a thousand pins, in an optimized build.
 set -eu
+. test/helpers.sh
 
-package=$PWD
-scratch=$(mktemp -d)
-trap 'rm -rf "$scratch"' EXIT
-stet new "$scratch/user" tool empty
-cd "$scratch/user"
-stet add "$package" lists/pinlist
+enter_scratch_project
 
 cat > src/main.stet <<'END'
 import lists/pinlist/keyed { Entry, KeyedList }
+
+type Page = KeyedList<Int, Int>
 
 fn main() {
   var list = KeyedList.new(List.filled_by(1_000_000, key => Entry(key, 0)))
@@ -20,6 +16,13 @@ fn main() {
     list.pin_key(key, :front(10 * key), mark: if key % 2 == 0 { :kept } else { :feed_bound })
   }
 
+  check_refresh(edit list)
+  check_drop_and_drag(edit list)
+  check_series(edit list)
+}
+
+// The feed lacks the first half of the pinned keys, and has as many new ones.
+fn check_refresh(edit list: Page) {
   feed = List.filled_by(1_000_000, index => Entry(500 + index, 1))
   start = Clock.monotonic()
   keys = list.refresh(feed)
@@ -32,13 +35,19 @@ fn main() {
   Console.print("added: {keys.added == List.filled_by(500, index => 1_000_000 + index)}")
   Console.print("removed: {keys.removed == List.filled_by(250, index => 2 * index + 1)}")
   Console.print("{keys.skipped.size} skipped")
+}
 
+// Asks about a batch and a drop, drops an item at the top, and drags that to the end.
+fn check_drop_and_drag(edit list: Page) {
   list.check_replace_free(list.free_items())
   Console.print("would drop at index {list.check_drop(1, -1)}")
   Console.print("dropped at index {list.drop(1, -1, 0)}")
   Console.print("dragged to index {list.drag(1, list.size() - 1)}")
   Console.print("last: {list.position_of_key(-1) == list.size() - 1}")
+}
 
+// Pins a series of 3,000 parts beyond the end, in a jumble.
+fn check_series(edit list: Page) {
   for step in 0..3000 {
     part = 2_000_000 + step * 37 % 3000
     list.add_pinned(part, 0, :front(part))
