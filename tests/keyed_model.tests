@@ -12,7 +12,9 @@ type StoryKey = Int where 0 <= it < key_count
 type Offset = Int where 0 <= it <= 5
 type Priority = Int where -1 <= it <= 1
 type Story = Entry<Int, u8>
-data Request { is_from_back: Bool, offset: Offset, priority: Priority?, mark: Mark? }
+
+// What a step passes to a call that pins, which may leave out the priority or the mark.
+data KeyedPinArguments { is_from_back: Bool, offset: Offset, priority: Priority?, mark: Mark? }
 
 // An Offset is an index or a position, which the list may not have.
 type Step =
@@ -27,9 +29,9 @@ type Step =
   | sort
   | retain(u8)
   | replace(List<(StoryKey, u8)>)
-  | add_pinned(StoryKey, u8, Request)
-  | pin(Offset, Request)
-  | pin_key(StoryKey, Request)
+  | add_pinned(StoryKey, u8, KeyedPinArguments)
+  | pin(Offset, KeyedPinArguments)
+  | pin_key(StoryKey, KeyedPinArguments)
   | unpin(Offset)
   | unpin_key(StoryKey)
   | set_mark(StoryKey, Mark)
@@ -38,7 +40,7 @@ type Step =
 
 data Model { list: PinList<Story> = PinList.new(), feed_bound: List<PinId> = [] }
 
-fn Request.place(self) -> Place {
+fn KeyedPinArguments.place(self) -> Place {
   if @is_from_back { :back(@offset) } else { :front(@offset) }
 }
 
@@ -80,17 +82,17 @@ fn Model.replace(edit self, given: List<Story>) -> List<Story> fails KeyProblem<
   @list.replace_free(given)
 }
 
-fn Model.pin(edit self, key: Int, request: Request) -> PinId {
+fn Model.pin(edit self, key: Int, asked: KeyedPinArguments) -> PinId {
   id = match @slot(key) else fail KeyProblem<Int>.no_such_key(key) {
-    :free(index) => @list.pin_free(index, request.place(), request.priority else 0)
+    :free(index) => @list.pin_free(index, asked.place(), asked.priority else 0)
     :pinned(known) => {
       pin = @list.find_pin(known) else panic("the model has lost a pin")
-      @list.repin(known, request.place(), request.priority else pin.priority)
+      @list.repin(known, asked.place(), asked.priority else pin.priority)
       known
     }
   }
 
-  @set_mark(id, request.mark)
+  @set_mark(id, asked.mark)
   id
 }
 
@@ -154,15 +156,15 @@ fn Model.take_step(edit self, step: Step) -> Answer {
     :sort => @list.sort_free_by(story => story.item % 3)
     :retain(limit) => @list.retain_free(story => story.item < limit)
     :replace(pairs) => return :replaced(@replace(stories(pairs)))
-    :add_pinned(key, item, request) => {
-      id = @list.add_pinned(@new_story(key, item), request.place(), request.priority else 0)
-      @set_mark(id, request.mark)
+    :add_pinned(key, item, asked) => {
+      id = @list.add_pinned(@new_story(key, item), asked.place(), asked.priority else 0)
+      @set_mark(id, asked.mark)
       return :pin(id)
     }
-    :pin(position, request) => if @keys().get(position) is some(key) {
-      return :pin(@pin(key, Request { ..request, priority: request.priority else 0 }))
+    :pin(position, asked) => if @keys().get(position) is some(key) {
+      return :pin(@pin(key, KeyedPinArguments { ..asked, priority: asked.priority else 0 }))
     }
-    :pin_key(key, request) => return :pin(@pin(key, request))
+    :pin_key(key, asked) => return :pin(@pin(key, asked))
     :unpin(position) => if @list.slot_at(position) is some(:pinned(id)) {
       return :index(@list.unpin(id))
     }
@@ -188,23 +190,23 @@ fn take_step(edit list: KeyedList<Int, u8>, step: Step) -> Answer {
     :sort => list.sort_free_by(story => story.item % 3)
     :retain(limit) => list.retain_free(story => story.item < limit)
     :replace(pairs) => return :replaced(list.replace_free(stories(pairs)))
-    :add_pinned(key, item, request) => {
-      (priority, mark) = (request.priority else 0, request.mark else Mark.kept)
-      return :pin(list.add_pinned(key, item, request.place(), priority, mark))
+    :add_pinned(key, item, asked) => {
+      (priority, mark) = (asked.priority else 0, asked.mark else Mark.kept)
+      return :pin(list.add_pinned(key, item, asked.place(), priority, mark))
     }
-    :pin(position, request) => match list.slot_at(position) {
+    :pin(position, asked) => match list.slot_at(position) {
       none => {}
       some(:free(index)) => {
-        (priority, mark) = (request.priority else 0, request.mark else Mark.kept)
-        return :pin(list.pin_free(index, request.place(), priority, mark))
+        (priority, mark) = (asked.priority else 0, asked.mark else Mark.kept)
+        return :pin(list.pin_free(index, asked.place(), priority, mark))
       }
       some(:pinned(id)) => {
-        list.repin(id, request.place(), request.priority else 0, request.mark)
+        list.repin(id, asked.place(), asked.priority else 0, asked.mark)
         return :pin(id)
       }
     }
-    :pin_key(key, request) =>
-      return :pin(list.pin_key(key, request.place(), request.priority, request.mark))
+    :pin_key(key, asked) =>
+      return :pin(list.pin_key(key, asked.place(), asked.priority, asked.mark))
     :unpin(position) => if list.slot_at(position) is some(:pinned(id)) {
       return :index(list.unpin(id))
     }
@@ -287,14 +289,14 @@ test "a page that's pinned and refreshed all day agrees with the model" {
       :refresh(List.filled_by(rng.below(9), _ => (rng.below(key_count), u8(rng.below(256)))))
     )
     for _ in 0..3 {
-      request = Request {
+      asked = KeyedPinArguments {
         is_from_back: rng.below(2) == 0,
         offset: rng.below(6),
         priority: rng.below(2),
         mark: if rng.below(3) == 0 { :kept } else { :feed_bound },
       }
 
-      steps.push(:pin_key(rng.below(key_count), request))
+      steps.push(:pin_key(rng.below(key_count), asked))
     }
 
     if rng.below(2) == 0 { steps.push(:take_reports) }

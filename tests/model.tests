@@ -6,7 +6,9 @@ import random
 // The ranges are small, so that pins often collide, tie and fall off the ends.
 type Offset = Int where 0 <= it <= 7
 type Priority = Int where -1 <= it <= 1
-data Request { is_from_back: Bool, offset: Offset, priority: Priority }
+
+// What a step passes to a call that pins. It isn't a Place, so that its offset can be kept small.
+data PinArguments { is_from_back: Bool, offset: Offset, priority: Priority }
 
 // A u8 picks an index or a position. A drop's or a drag's may be just outside the list.
 type Step =
@@ -19,17 +21,17 @@ type Step =
   | sort
   | retain(u8)
   | refill(Offset)
-  | add_pinned(Request)
-  | pin(u8, Request)
+  | add_pinned(PinArguments)
+  | pin(u8, PinArguments)
   | unpin(u8)
 
 // Each item is a number that's used only once.
-data ModelPin { id: PinId, item: Int, request: Request }
+data ModelPin { id: PinId, item: Int, asked: PinArguments }
 
 // The pins are in the order that they asked.
 data Model { free: List<Int> = [], pins: List<ModelPin> = [], last_item: Int = 0 }
 
-fn Request.place(self) -> Place {
+fn PinArguments.place(self) -> Place {
   if @is_from_back { :back(@offset) } else { :front(@offset) }
 }
 
@@ -42,15 +44,15 @@ fn Model.new_item(edit self) -> Int {
 
 // Turns an offset from the pin's own end into a position, or the other way round.
 fn Model.counted(self, pin: ModelPin, offset: Int) -> Int {
-  if pin.request.is_from_back { @size() - 1 - offset } else { offset }
+  if pin.asked.is_from_back { @size() - 1 - offset } else { offset }
 }
 
-fn Model.strongest_first(self) -> List<ModelPin> { @pins.sorted_by(pin => -pin.request.priority) }
+fn Model.strongest_first(self) -> List<ModelPin> { @pins.sorted_by(pin => -pin.asked.priority) }
 
 fn Model.page(self) -> List<Int> {
   var page = Map<Int, Int>(), losers = List<ModelPin>()
   for pin in @strongest_first() {
-    wanted = @counted(pin, pin.request.offset)
+    wanted = @counted(pin, pin.asked.offset)
     if 0 <= wanted < @size() and not page.has(wanted) {
       page[wanted] = pin.item
     } else {
@@ -61,17 +63,17 @@ fn Model.page(self) -> List<Int> {
   all = List.filled_by(@size(), number => number)
   for pin in losers {
     var open = all.filter(offset => not page.has(@counted(pin, offset)))
-    open.sort_by(offset => ((offset - pin.request.offset).abs(), -offset))
+    open.sort_by(offset => ((offset - pin.asked.offset).abs(), -offset))
     page[@counted(pin, open[0])] = pin.item
   }
 
   // The pins of a series then share out the positions that they hold, in the order of their places.
-  beyond = @pins.filter(pin => pin.request.offset >= @size())
-  for _, series in beyond.group_by(pin => (pin.request.is_from_back, pin.request.priority)) {
+  beyond = @pins.filter(pin => pin.asked.offset >= @size())
+  for _, series in beyond.group_by(pin => (pin.asked.is_from_back, pin.asked.priority)) {
     held = all
       .map(offset => @counted(series[0], offset))
       .filter(position => series.any(pin => page.get(position) == pin.item))
-    for at, pin in series.reversed().sorted_by(pin => pin.request.offset) {
+    for at, pin in series.reversed().sorted_by(pin => pin.asked.offset) {
       page[held[at]] = pin.item
     }
   }
@@ -84,7 +86,7 @@ fn Model.page(self) -> List<Int> {
 }
 
 fn Model.standing(self, pin: ModelPin, page: [Int]) -> Standing {
-  item = page.get(@counted(pin, pin.request.offset)) else return :too_short
+  item = page.get(@counted(pin, pin.asked.offset)) else return :too_short
   holder =
     @pins.first_where(other => other.item == item) else panic("a free item has a pin's place")
   if item == pin.item { :in_place } else { :outranked(holder.id) }
@@ -183,23 +185,23 @@ fn take_step(edit list: PinList<Int>, edit model: Model, step: Step) {
       expect list.replace_free(items) == model.free
       model.free = items
     }
-    :add_pinned(request) => {
+    :add_pinned(asked) => {
       item = model.new_item()
-      id = list.add_pinned(item, request.place(), request.priority)
-      model.pins.push(ModelPin { id, item, request })
+      id = list.add_pinned(item, asked.place(), asked.priority)
+      model.pins.push(ModelPin { id, item, asked })
     }
-    :pin(number, request) => if model.pick(number) is some(item) {
+    :pin(number, asked) => if model.pick(number) is some(item) {
       id = match model.slot(item) {
-        :free(index) => list.pin_free(index, request.place(), request.priority)
+        :free(index) => list.pin_free(index, asked.place(), asked.priority)
         :pinned(known) => {
-          list.repin(known, request.place(), request.priority)
+          list.repin(known, asked.place(), asked.priority)
           known
         }
       }
 
-      if not model.pins.has(ModelPin { id, item, request }) {
+      if not model.pins.has(ModelPin { id, item, asked }) {
         model.remove(item)
-        model.pins.push(ModelPin { id, item, request })
+        model.pins.push(ModelPin { id, item, asked })
       }
     }
     :unpin(number) => if model.pick(number) is some(item) and model.slot(item) is :pinned(id) {
@@ -245,7 +247,7 @@ fn Model.displacements(self) -> Map<PinId, (Place, Standing, Int)> {
     standing = @standing(pin, page)
     position = page.find(pin.item) else panic("the model has lost an item")
     offset = @counted(pin, position)
-    if standing != :in_place { found[pin.id] = (pin.request.place(), standing, offset) }
+    if standing != :in_place { found[pin.id] = (pin.asked.place(), standing, offset) }
   }
 
   found
@@ -276,13 +278,13 @@ test "any edits give the model's page and reports" (batches: List<List<Step>>) {
 test "a crowded list agrees with the model as it grows and shrinks" {
   var rng = random.new(each(1, 2, 3)), steps = List<Step>()
   for _ in 0..40 {
-    request = Request {
+    asked = PinArguments {
       is_from_back: rng.below(2) == 0,
       offset: rng.below(8),
       priority: rng.below(3) - 1,
     }
 
-    steps += [:add_pinned(request), :insert(u8(rng.below(256)))]
+    steps += [:add_pinned(asked), :insert(u8(rng.below(256)))]
   }
 
   for _ in 0..80 { steps.push(:remove(u8(rng.below(256)))) }
@@ -293,7 +295,7 @@ test "a crowded list agrees with the model as it grows and shrinks" {
 test "a short page of pins agrees with the model as it fills up" {
   var rng = random.new(each(0..150)), steps = List<Step>()
   for _ in 0..6 {
-    steps.push(:add_pinned(Request {
+    steps.push(:add_pinned(PinArguments {
       is_from_back: rng.below(2) == 0,
       offset: if rng.below(3) == 0 { rng.below(2) } else { 5 + rng.below(3) },
       priority: rng.below(2),
@@ -306,11 +308,16 @@ test "a short page of pins agrees with the model as it fills up" {
 
 // Generated runs seldom repin a pin that's already been reported, so this tries each way to do it.
 test "repinning gives the model's reports, from any place to any other" {
-  first = Request { is_from_back: each(false, true), offset: each(0..4), priority: 0 }
-  second = Request { is_from_back: each(false, true), offset: each(0..4), priority: each(-1, 0) }
+  first = PinArguments { is_from_back: each(false, true), offset: each(0..4), priority: 0 }
+  second = PinArguments {
+    is_from_back: each(false, true),
+    offset: each(0..4),
+    priority: each(-1, 0),
+  }
+
   var setup: List<Step> = [:add_pinned(first), :refill(each(0..3))]
   if each(false, true) {
-    setup.push(:add_pinned(Request { is_from_back: true, offset: 0, priority: 1 }))
+    setup.push(:add_pinned(PinArguments { is_from_back: true, offset: 0, priority: 1 }))
   }
 
   expect_agreement([setup, [:pin(u8(each(0..4)), second)]])
@@ -318,8 +325,8 @@ test "repinning gives the model's reports, from any place to any other" {
 
 // Pins from opposite ends meet, part and return as a drop makes the list longer.
 test "a drop at any position, and then drags, agree with the model wherever two pins are" {
-  first = Request { is_from_back: each(false, true), offset: each(0..4), priority: 0 }
-  second = Request { is_from_back: each(false, true), offset: each(0..4), priority: 0 }
+  first = PinArguments { is_from_back: each(false, true), offset: each(0..4), priority: 0 }
+  second = PinArguments { is_from_back: each(false, true), offset: each(0..4), priority: 0 }
   free_count = each(0..3)
   var drags = List<Step>()
   for from in 0..free_count + 5 {
