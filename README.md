@@ -53,9 +53,7 @@ None of this depends on where a pin was before, so it returns as soon as its pla
 
 A **position** counts all the items as they're displayed, and an **index** counts only the free
 ones. Both start at 0. A **slot** names an item, as `:free(index)` or `:pinned(id)`. A pin's id lasts
-until it's removed or unpinned. Use it only with the list that gave it, since another list may take
-it for one of its own pins. **A page that's rebuilt in a new list has new ids,** even if it looks the
-same, so keep the ones that the new list gives, and forget the old ones.
+until it's removed or unpinned, and is [only for the list that gave it](#warnings-and-limits).
 
 | To | Call |
 |-|-|
@@ -186,8 +184,28 @@ failures are a `KeyProblem`, and change nothing.
 It returns the keys `added` and `skipped`, in the feed's order, and those `removed`, as they were
 displayed.
 
-**An empty feed removes every feed-bound pin,** as well as every free item, and those pins don't come
-back with their stories. So if a fetch fails, skip the refresh, and don't pass it on as an empty feed.
+## Warnings and limits
+
+- **An id from another list can remove the wrong item, with no warning,** since a list may take it
+  for one of its own pins. Use an id only with the list that gave it. A copy is another list, so if
+  you undo by going back to a copy, forget the ids that were given since you made it.
+- **A page that's rebuilt in a new list has new ids,** even if it looks the same. The package has no
+  call to save a list, so if you restore one from `pins()`, keep the ids that the new list gives, and
+  forget the old ones, which may now find other pins.
+- **An empty feed removes every feed-bound pin,** as well as every free item, and those pins don't
+  come back with their stories. So if a fetch fails, skip the refresh, and don't pass it on as an empty
+  feed. An item that an editor dropped in by hand also goes at the next refresh, unless the feed has it
+  or it has a kept pin.
+- **A strong pin that loses its place can land below much weaker ones,** since it never takes their
+  own places. If two urgent stories are both pinned first, and four ads second to fifth, the weaker
+  story is shown sixth.
+- **A drop at the bottom of the page fails while a pin would be last,** even one that's only there
+  because the page is too short. A refused edit [doesn't hand back its item](#asking-first).
+- **A negative place panics in your own code,** as `:front(n - 1)` does when n is 0. A place holds a
+  Size, from 0 to 2^56, so check a number from outside with `Size.of(n)`.
+- **Finding every item by its key takes quadratic time,** since `find` searches the free items. It
+  took 0.1 s for 10,000 items, and 11 s for 100,000. To update them all, use `refresh` or `at`, which
+  took under a second for a million.
 
 ## Cost
 
@@ -205,8 +223,9 @@ If there's a series, the pins that are beyond the list are also sorted. That add
 10 pins, and up to 0.05 ms for 1,000. Nothing is sorted for a list with no series.
 
 A drop lays out the pins once, even if one of them then refuses it, and so does `check_drop`. A drag
-never does, but like `move_free` it's a removal and an insertion, so it took up to 1 ms for a million
-items.
+never does, but like `move_free` it's a removal and an insertion, which shift the items after it, so
+its time depends on their type. Near the top of a million items, it took about 0.6 ms with Int items,
+2 ms with Text, and 6 to 9 ms in a keyed list with Text for both its keys and its items.
 
 In a keyed list, `has_key`, `mark_of`, `set_mark` and the check for a clash are hash lookups. The other
 calls by key search the pins for a pinned item, and the free items for a free one. `retain_free` hashes
@@ -287,10 +306,6 @@ These rules are in [keyed_proved.stet](keyed_proved.stet) and [keyed.stet](keyed
 - They're checked for the keys, items and closures that this project uses, such as Text. A closure of
   your own can still panic or hang, and a program can still run out of memory.
 - They take the standard library's sorts on trust, and the layout uses one for a series.
-- A copy of a list is another list, so the two may give the same id to different new pins. If you
-  undo by going back to a copy, forget the ids that were given since you made it.
-- A place holds a Size, from 0 to 2^56. Making `:front(n)` from a negative n panics in your own code,
-  so check a number from outside with `Size.of(n)`.
 - `stet add` mentions three calls of `panic`. One is for running out of ids. The others are checks at
   run time that the layout and the index of keys match the items, which are proved never to fail.
 
