@@ -1,10 +1,19 @@
 # pinlist
 
-A Stet package for a list in which some items are pinned to places, counted from either end, while
-all the others flow around them through insertions, removals and sorts. Its items can also have
-[keys](#keys-and-feeds), so that it can be refreshed from a feed.
+pinlist is a Stet package for programs that show an ordered list, such as a front page or a playlist,
+in which a few items have to stay put while the rest keep changing. An editor may want one story to
+stay third and another to stay last, however many others arrive, leave or are sorted.
 
-Add it to your project with `stet add PATH/TO/pinlist lists/pinlist`.
+You *pin* those items to places, counted from either end, and edit the other, *free* items as you
+would any list. They flow around the pins. If two pins want the same place, or the list gets too
+short, the package moves a pin to the nearest open position, tells you, and puts it back as soon as it
+can. If your items come from a feed, give them [keys](#keys-and-feeds), and the list can be refreshed
+from it without losing its pins.
+
+## Getting started
+
+Add the package to your project with `stet add PATH/TO/pinlist lists/pinlist`. Then put this in
+src/main.stet, and run it with `stet run`. The comment beside each print shows what it prints.
 
 ```stet
 import lists/pinlist { PinList }
@@ -71,9 +80,10 @@ The last two rows describe a pin as a `Pin`, which has its `id`, `place`, `prior
 `standing`. That's `:in_place`, `:too_short`, or `:outranked(id)` with the pin that has its place.
 `take_reports()` returns the pins that have been displaced, moved again or returned since you last
 called it, including any that was repinned to a place that it can't have. Call it after each edit to
-hear of every move, or after several for their net effect. A displaced pin's moves are measured from
-the end that it counts from, so one that stays second to last isn't reported again as the list grows.
-It's reported again if its place or the reason changes, but not just for a new priority.
+hear of every move, or after several for their net effect, in which a pin that left and came back has
+no news. A displaced pin's moves are measured from the end that it counts from, so one that stays
+second to last isn't reported again as the list grows. It's reported again if its place or the reason
+changes, but not just for a new priority. Pins are always listed strongest first.
 
 A lookup or a removal returns none for what isn't there. Any other edit fails with a `Problem` if
 it's given a bad index or id, and then changes nothing.
@@ -81,7 +91,8 @@ it's given a bad index or id, and then changes nothing.
 ## Drag and drop
 
 `drop` adds a free item, and `drag` moves one, by displayed position. Each takes the position that the
-item is to have afterward, and returns its index. Reports treat each as one edit.
+item is to have afterward, and returns its index. Reports treat each as one edit. Dragging a free item
+to where it is changes nothing.
 
 ```stet
 var page = PinList<Text>.new(["a", "b", "c"])
@@ -181,7 +192,8 @@ failures are a `KeyProblem`, and change nothing.
 3. If its key isn't in the feed, a kept pin stays, and a feed-bound one is removed with its item.
    Should that key return, it's a free item.
 
-It returns the keys `added` and `skipped`, in the feed's order, and those `removed`, as they were
+A pin that stays keeps its id, place, priority, mark and strength, and any news that you haven't taken.
+A refresh returns the keys `added` and `skipped`, in the feed's order, and those `removed`, as they were
 displayed.
 
 ## Warnings and limits
@@ -235,97 +247,59 @@ that was 0.1 s with Int keys and 1,000 pins, and 0.3 s with Text keys and 3,000.
 
 ## What's proved
 
-### A plain list
+The compiler proves these for every list, after any edits. [proved.stet](proved.stet) and
+[keyed_proved.stet](keyed_proved.stet) have the claims under the numbers of their rules in
+[NOTES.md](NOTES.md), and each call's own claims are at the top of its code.
 
-These hold after any edits to a PinList. The rules are in [proved.stet](proved.stet), and each edit's
-own claims are in [pinlist.stet](pinlist.stet).
+**For a plain list:**
+- Every item is displayed exactly once, no position is empty, and the free items are in their own order.
+- A pin has its place exactly when the list is long enough and no stronger pin asks for it. Otherwise,
+  every position nearer to its place is held by a pin that's in its own place, or by a stronger one,
+  where any pin of a series may stand in for another. Each series is shown in order.
+- `displaced()` lists exactly the pins that are out of their places, each with a true reason, and
+  `take_reports()` returns exactly those that have news.
+- Translating a position to a slot and back leads to the same item. It only reads the list, and
+  allocates nothing.
+- Each edit changes just the items that it was asked to. A sort loses none, and if your comparison is
+  a valid order, as `<` is and `<=` isn't, it puts them in that order, and those that tie keep theirs.
+- An edit fails only for the reasons given above. A list never gives a pin's id to another pin.
 
-- Every item is displayed at exactly one position, and no position is empty.
-- The free items are displayed in their own order, and pinning, repinning or unpinning one item
-  doesn't reorder the other free ones.
-- A pin has its place exactly when the list is long enough and no stronger pin asks for it. Its
-  place never goes to a free item, to a lower priority, or to a pin that asked to be elsewhere.
-- No free item is nearer to a displaced pin's place than it is. Every nearer position is held by a pin
-  that's in its own place, or by a stronger one, where any pin of a series may stand in for another.
-- A series is shown in the order of its places, and of two that ask for the same place, the first to
-  ask is nearer to it. Putting it in order only trades positions among its own pins.
-- `displaced()` lists exactly the pins that are out of their places, each with a true reason.
-- `take_reports()` returns exactly the pins that stand differently than at its last call, once each.
-  Such a pin is newly displaced, or back in its place, or still displaced with a new place, reason or
-  distance from its own end. A pin that left and came back in between isn't reported.
-- `slot_at` and `position_of` undo each other. `list()` and `each` give every item once, as displayed.
-- Each edit adds, moves or removes just the items that it was asked to, and writing through `get` or
-  `at` changes just that item. Apart from a drop or a drag, an edit fails only for a bad index or id,
-  which it names, and then changes nothing.
-- After a drop or a drag, the item is free, is displayed at the position that was asked for, and has
-  the index that's returned. The other free items keep their order. Dragging an item to where it is
-  changes nothing.
-- A drop or a drag fails exactly as [its table](#drag-and-drop) says, and then changes nothing.
-- `check_drop` gives the index that the drop then returns, or the very same failure, so an item that's
-  moved as [shown above](#asking-first) is never lost. The compiler checks that it only reads the list.
-- A sort loses no item. If your comparison is a valid order, as `<` is and `<=` isn't, it puts the free
-  items in that order, and those that tie keep theirs.
-- A list never gives a pin's id to another pin. Once the pin has gone, its id finds nothing.
-- Translating never rebuilds the list or its layout: `slot_at`, `position_of`, `free_before`, `at`
-  and `get` only read the list, and allocate nothing. The compiler checks that.
-- No call panics, whatever index, position, place, priority or id it's given. The one exception is
-  adding a pin to a list that has already given out 2^63 - 1 ids.
-- No edit or lookup loops forever.
+**For a keyed list:**
+- No two items share a key, and a key always finds its own item. A key that stays in the list finds
+  the same contents, unless you write to the item, replace the free items or refresh.
+- An edit that would repeat a key fails. `new` and `replace_free` name the first key that clashes.
+- After a refresh, the feed's stories and the kept pins are each shown exactly once, and nothing else
+  is. The stories have the feed's contents, and the free ones are in its order. A pin that stays is
+  otherwise unchanged, and the keys that are returned as added and skipped are right.
+- A refresh lays out the pins once. Repeating it at once changes nothing, and brings no new report.
 
-### A keyed list
+**For both:**
+- A drop or a drag puts its item at the position that was asked for, and keeps the other free items in
+  order. It fails exactly when this page says that it does.
+- Asking first gives the very answer that the edit then gives. An edit that fails has changed nothing.
+- No edit or lookup loops forever. None panics, except adding a pin to a list that has given out
+  2^63 - 1 ids. `stet add` mentions two more calls of `panic`, which are proved never to be reached.
 
-A keyed list keeps its items in a PinList, and follows the rules above. But that's only tested, apart
-from what's listed here. For example, it isn't proved that a keyed sort loses no item, that its
-`list()` and reports are right, or that it never reuses a pin's id.
+The proofs are checked for the keys, items and closures that this project uses, such as Text, and they
+take the standard library's sorts on trust. A closure of your own can still panic or hang, and a
+program can still run out of memory.
 
-These rules are in [keyed_proved.stet](keyed_proved.stet) and [keyed.stet](keyed.stet).
+## What's only tested
 
-- No two items share a key, and each item's key finds that item, its slot and its position.
-- A key that stays in the list finds the same contents, unless you write to the item, replace the free
-  items or refresh. Writing through `find` changes just that item, and no key.
-- Making a list or replacing its free items fails exactly when keys would clash, and names the first
-  that does. Apart from a drop, adding an item fails only for a key that's taken, or a bad index.
-- After a drop or a drag, the item is free and at the position that was asked for, with its key and
-  contents, and the other free items keep their order. Each fails exactly when a plain list's would, or
-  when a dropped key is taken.
-- `check_drop` and `check_replace_free` give the answer that the edit then gives, or the very same
-  failure. The other [ways to ask first](#asking-first) say rightly whether an edit will be refused.
-- Pinning by key fails only for an unknown key, and unpinning only for that or a free item.
-- An edit that fails has changed nothing.
-- After a refresh, every story in the feed is shown exactly once, with the first contents that the
-  feed gave it. So is each kept pin, and nothing else is. The free items are in the feed's order.
-- A pin that stays through a refresh keeps its id, place, priority, mark and strength, and the record
-  of what was last reported about it.
-- A refresh lays out the pins once, and returns the right keys as added and skipped, in order.
-- Repeating a refresh at once changes no item, pin, position or mark, and gives no pin anything new
-  to report.
-- No edit or lookup panics or loops forever, apart from running out of ids.
+- A keyed list holds a plain one, but it's only tested that it follows the rest of that list's rules.
+  For example, it isn't proved that a keyed sort loses no item, that its `list()` and reports are
+  right, or that it never reuses a pin's id.
+- Only tests check the keys that a refresh returns as removed, the place and priority that a keyed pin
+  gets, the marks that edits leave, and which pin or position a keyed list's failure names.
+- For both kinds of list, only tests check the order of the reports, the default priority, the wording
+  of failures, that `each` stops at its first failure, and that `retain_free` asks about each item once.
+- The cost is only tested. [test/growth.sh](test/growth.sh) and
+  [test/keyed_growth.sh](test/keyed_growth.sh) check how the work grows for translations, layouts,
+  reports, asking about a drop, edits at the end, `has_key` and `refresh`.
+  [test/million.sh](test/million.sh) edits a list of a million items. The times under Cost were
+  measured by hand, and nothing checks the cost of a sort, `retain_free`, `list`, `each` or an edit in
+  the middle.
 
-### Where the proofs stop
-
-- They're checked for the keys, items and closures that this project uses, such as Text. A closure of
-  your own can still panic or hang, and a program can still run out of memory.
-- They take the standard library's sorts on trust, and the layout uses one for a series.
-- `stet add` mentions three calls of `panic`. One is for running out of ids. The others are checks at
-  run time that the layout and the index of keys match the items, which are proved never to fail.
-
-### What's only tested
-
-The order of the reports, the default priority and the wording of a `Problem` are only tested. So are
-the rules that `each` stops at its first failure, and that `retain_free` asks about each item once.
-
-The cost is only tested too. [test/growth.sh](test/growth.sh) checks that the work of a translation
-grows with the logarithm of the pins. It also checks that the list's length doesn't matter to a
-translation, a layout, a report, `check_drop` or an edit at the end. The times under Cost were measured
-by hand, and nothing checks the cost of a sort, `retain_free`, `list`, `each` or an edit in the middle.
-
-In a keyed list, these are only tested too: the keys that a refresh returns as removed, that a pin gets
-the place and priority that you gave, which pin or position a failure names, and the marks that edits
-leave.
-[test/keyed_growth.sh](test/keyed_growth.sh) checks how the work of `has_key`, `push_free`, `refresh`,
-`check_drop` and a drop or a drag at the end grows. [test/million.sh](test/million.sh) refreshes a
-million items, drops and drags among them, and pins a series of 3,000 parts.
-
-The tests also run generated edits beside a plain model that fills in the whole page each time, and
-keyed ones beside a PinList whose keys are kept by hand. [test/import.sh](test/import.sh) releases
-separate programs that make every call.
+The tests also run generated edits of both kinds of list beside slow, plain models, and
+[test/import.sh](test/import.sh) releases separate programs that make every call. To check everything,
+run `stet prove --thorough`, and then `stet test --thorough --scripts`.
