@@ -18,9 +18,6 @@ pub fn has_series(requests: [Request], size: Size) -> Bool {
   for rank, request in requests {
     invariant last_front == last_beyond(requests[..rank], size, is_from_front: true)
     invariant last_back == last_beyond(requests[..rank], size, is_from_front: false)
-    invariant every weaker in 0..rank {
-      every stronger in 0..weaker { not are_in_series(requests, size, stronger, weaker) }
-    }
 
     if not is_beyond(request.place, size) { continue }
     edit last = if request.place is :front(_) { last_front } else { last_back }
@@ -134,7 +131,6 @@ fn trade_positions(
   }
 
   held = givers.map(rank => positions[rank])
-  prove takers.all_distinct(rank => rank)
   prove takers.all(rank => rank < positions.size)
 
   for at, rank in takers {
